@@ -1,17 +1,16 @@
 import csv
-
-fn read(rows: Str) -> List<Household> {
-  group(parse_customers("account,name,household,address,zip\n{rows}"))
-}
+import ./helpers { households_of }
 
 test "a household's rows needn't be next to each other" {
-  all = read("A1,Ann,H1,1 Elm St,20000\nA2,Bo,H2,2 Oak St,10000\nA3,Cy,H1,1 Elm St,20000\n")
+  all = households_of(
+    "A1,Ann,H1,1 Elm St,20000\nA2,Bo,H2,2 Oak St,10000\nA3,Cy,H1,1 Elm St,20000\n"
+  )
   expect all.map(household => household.members.map(member => member.name).join("+"))
     == ["Bo", "Ann+Cy"]
 }
 
 test "postal order is by ZIP code, then address, then household" {
-  all = read("""
+  all = households_of("""
     A1,Ann,H5,1 Ash St,10001
     A2,Bo,H4,1 Ash St,10000-0001
     A3,Cy,H3,1 Oak St,10000
@@ -23,9 +22,9 @@ test "postal order is by ZIP code, then address, then household" {
 
 test "rows that contradict each other are refused" {
   first = "A1,Ann,H1,1 Elm St,10000\n"
-  expect read("{first}A1,Bo,H2,2 Elm St,10000") fails Conflict.repeated_account("A1")
-  expect read("{first}A2,Bo,H1,2 Elm St,10000") fails Conflict.two_addresses("H1")
-  expect read("{first}A2,Bo,H1,1 Elm St,10001") fails Conflict.two_addresses("H1")
+  expect households_of("{first}A1,Bo,H2,2 Elm St,10000") fails Conflict.repeated_account("A1")
+  expect households_of("{first}A2,Bo,H1,2 Elm St,10000") fails Conflict.two_addresses("H1")
+  expect households_of("{first}A2,Bo,H1,1 Elm St,10001") fails Conflict.two_addresses("H1")
 }
 
 test "a bad cell is refused" {
@@ -38,12 +37,12 @@ test "a bad cell is refused" {
     "A1,Ann,H1,1 Elm St,2134",
     "A1,Ann,H1,1 Elm St,10000-",
   )
-  expect read(row) fails csv.RecordError { line: 2, .. }
+  expect households_of(row) fails csv.RecordError { line: 2, .. }
 }
 
 test "every customer is in exactly one household" (homes: List<u8>) {
   rows = List.filled_by(homes.size, i => "A{i},Ann,H{homes[i] % 8},1 Elm St,1000{homes[i] % 2}")
-  all = read(rows.join("\n"))
+  all = households_of(rows.join("\n"))
   expect Set.of(all.map(household => household.id)).size == all.size
   expect all.sum(household => household.members.size) == homes.size
   for i, home in homes {
