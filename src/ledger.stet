@@ -1,0 +1,121 @@
+// What has become of each household. It changes only by events, which are what the journal saves.
+import ./households { Household }
+import ./pieces { Count, Envelope, Extent }
+import ./trays { Slot, Tray }
+
+// `tray` is a position in the ledger's trays.
+pub data Placement { tray: Size, extent: Extent }
+
+// A piece is uncertain from just before it's sent, so a crash needs no recovery step.
+pub type Fate =
+  | withheld(reason: Text, rendered: Extent?)
+  | uncertain(Placement, sheets_reported: Size)
+  | confirmed(Placement)
+
+pub fn Fate.placement(self) -> Placement? {
+  match self {
+    :withheld(_, _) => none
+    :uncertain(placement, _) | :confirmed(placement) => placement
+  }
+}
+
+pub type Event = tray_started(Envelope, limit: Count) | changed(household: Size, Change)
+
+pub type Change =
+  | withheld(reason: Text, rendered: Extent?)
+  | sent(Placement)
+  | sheets_reported(Size)
+  | confirmed
+
+// The event can't follow the earlier ones.
+pub data Impossible {}
+
+pub type Ledger {
+  pub readonly households: List<Household>,
+  pub readonly fates: List<Fate>,
+  pub readonly trays: List<Tray> = [],
+}
+  claim @fates.size == @households.size
+
+  // The trays hold exactly the pieces that were sent, each in the one tray that its fate names.
+  claim every household, fate in @fates {
+    if fate.placement() is some(placed) {
+      placed.tray < @trays.size
+        and @trays[placed.tray].slots.has(Slot { household, extent: placed.extent })
+    }
+  }
+  claim every at, tray in @trays {
+    every slot in tray.slots {
+      slot.household < @fates.size
+        and @fates[slot.household].placement() == Placement { tray: at, extent: slot.extent }
+    }
+  }
+
+pub fn Ledger.new(take households: List<Household>) -> Ledger {
+  fates = List.filled(households.size, Fate.withheld("not rendered yet", none))
+  Ledger { households, fates }
+}
+
+fn next_fate(fate: Fate, change: Change) -> Fate? {
+  match (fate, change) {
+    (:withheld(_, _), :withheld(reason, rendered)) => :withheld(reason, rendered)
+    (:withheld(_, _), :sent(placement)) => :uncertain(placement, 0)
+    (:uncertain(placement, earlier), :sheets_reported(sheets))
+      if earlier < sheets <= placement.extent.sheets => :uncertain(placement, sheets)
+    (:uncertain(placement, _), :confirmed) => :confirmed(placement)
+    else => none
+  }
+}
+
+pub fn Ledger.apply(edit self, event: Event) {
+  claim if fails { identical(self, old self) }
+  claim @households == old @households
+
+  // Only a withheld household can be sent, and one that was sent never becomes withheld again.
+  claim if succeeds and event is :changed(household, :sent(_)) {
+    (old @fates)[household] is :withheld(_, _) and @fates[household] is :uncertain(_, _)
+  }
+
+  claim every household, was in old @fates {
+    if @fates[household] is :withheld(_, _) { was is :withheld(_, _) }
+  }
+
+  // A household is confirmed only by its own confirmation, after it was sent, and then stays so.
+  claim every household, was in old @fates {
+    if was is :confirmed(_) {
+      @fates[household] == was
+    } else if @fates[household] is :confirmed(_) {
+      was is :uncertain(_, _) and event == :changed(household, :confirmed)
+    } else {
+      true
+    }
+  }
+
+  match event {
+    :tray_started(envelope, limit) => @trays.push(Tray.new(envelope, limit))
+    :changed(household, change) => {
+      fate = @fates.get(household) else fail Impossible {}
+      next = next_fate(fate, change) else fail Impossible {}
+      if change is :sent(placement) {
+        slot = Slot { household, extent: placement.extent }
+        edit tray = @trays.get(placement.tray) else fail Impossible {}
+        if not tray.accepts(slot) { fail Impossible {} }
+        tray.add(slot)
+      }
+
+      @fates[household] = next
+    }
+  }
+}
+
+// The households of which nothing is on paper, in postal order.
+pub fn Ledger.reprint_list(self) -> List<Size> {
+  claim result == range_list(0, @fates.size).filter(at => @fates[at] is :withheld(_, _))
+
+  var list = List<Size>()
+  for household, fate in @fates {
+    if fate is :withheld(_, _) { list.push(household) }
+  }
+
+  list
+}
