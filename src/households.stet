@@ -43,6 +43,8 @@ pub type Household {
     member.household == @id and member.address == @address and member.zip == @zip
   }
 
+pub Household is Json
+
 pub type Conflict = repeated_account(Id) | two_addresses(Id)
 
 Conflict is Shown {

@@ -1,6 +1,7 @@
 // These tests run the real main on a simulated machine.
-import server/scenarios { run_command }
-import ./households
+import server/scenarios { CommandResult, read_file, run_command }
+import ./helpers { header }
+import ./journal
 
 test "made-up customers are valid, and a seed repeats them" with scenarios {
   scenarios.run(main, autostart: false, () => {
@@ -8,5 +9,35 @@ test "made-up customers are valid, and a seed repeats them" with scenarios {
     expect households.group(households.parse_customers(file)).size == 30
     expect run_command("demo-customers --households 30").stdout == file
     expect run_command("demo-customers --households 30 --seed 2").stdout != file
+  })
+}
+
+fn refusal(message: Str) -> CommandResult {
+  CommandResult { exit_code: 2, stderr: "mailroom: {message}\n" }
+}
+
+test "a job is never started over" with scenarios {
+  scenarios.run(main, autostart: false, () => {
+    expect run_command("new job -", input: "{header}A1,Ann,H1,1 Elm St,10000") == CommandResult {}
+    expect run_command("new job -", input: header)
+      == refusal(`"job" already has a file named journal`)
+    expect job_households() == ["H1"]
+  })
+}
+
+fn job_households() -> List<Text> {
+  saved = read_file("job/journal") else panic("there's a job")
+  journal.replay(saved).ledger.households.map(household => household.id)
+}
+
+test "a bad customer file starts no job" with scenarios {
+  scenarios.run(main, autostart: false, () => {
+    expect run_command("new job -", input: "{header}A1,Ann,H1,1 Elm,10000\nA2,Bo,H1,2 Elm,10000")
+      == refusal("household H1 has two addresses")
+    expect run_command("new job -", input: "{header}A1,Ann,H1,1 Elm,2134")
+      == refusal("zip: must look like 02134 or 02134-1001, on line 2")
+    expect run_command("new job -", input: [0xff]) == refusal("the customer file isn't UTF-8")
+    expect run_command("new job -", input: "").exit_code == 2
+    expect read_file("job/journal") is none
   })
 }

@@ -1,0 +1,81 @@
+// A job is one month's mail. It lives in a folder, which one command at a time may use.
+import error
+import io
+import ./households { Household }
+import ./journal { Record }
+import ./ledger { Event, Ledger }
+
+// All that the program puts in a job's folder.
+pub table Entry | file_name: Str {
+  journal       | "journal"
+}
+
+pub type Job {
+  pub readonly ledger: Ledger,
+  // Events that are in the ledger, but not yet on the disk.
+  pub readonly unsaved: List<Event> = [],
+  folder: Path,
+  log: io.Appender,
+  records: Size,
+}
+
+fn path_in(folder: Path, entry: Entry) -> Path { "{folder}/{entry.file_name}" }
+
+pub fn create(folder: Path, take households: List<Household>) {
+  io.make_private_folders(folder)
+  for entry in Entry.all {
+    if io.exists(path_in(folder, entry)) {
+      fail error.other("{folder.display()} already has a file named {entry.file_name}")
+    }
+  }
+
+  io.save_new(path_in(folder, :journal), journal.encode(Record { number: 0, households }))
+}
+
+// The journal stays locked until the Job is dropped, or the process ends in any way.
+pub fn Job.open(folder: Path) -> Job {
+  path = path_in(folder, :journal)
+  if not io.exists(path) { fail error.other("there's no job in {folder.display()}") }
+  var log = io.open_appender(path, wait: 0s) catch io.Error { reason: :busy, .. } {
+    fail error.other("another command is using {folder.display()}")
+  }
+
+  journal.Contents { ledger, records, size } = journal.replay(log.file.read_all())
+
+  // A run that was killed may have left a torn record, or a whole one that isn't synced.
+  log.cut_to(size)
+  log.sync()
+  Job { ledger, folder, log, records }
+}
+
+pub fn Job.path(self, entry: Entry) -> Path { path_in(@folder, entry) }
+
+// The event isn't durable until `commit`.
+pub fn Job.record(edit self, event: Event) {
+  claim not @unsaved.is_empty()
+
+  @ledger.apply(event) catch _ { panic("the ledger refused {event}") }
+  @unsaved.push(event)
+}
+
+// After a failure the ledger is ahead of the journal, so the Job has to be dropped.
+pub fn Job.commit(edit self) {
+  claim identical(@ledger, old @ledger)
+  claim if succeeds { @unsaved.is_empty() }
+  claim if succeeds and not (old @unsaved).is_empty() { io.Appender.sync returned _ }
+
+  if not @unsaved.is_empty() { @append() }
+}
+
+// Ends with an empty record, so that later damage to the last real one isn't taken for a tear.
+pub fn Job.seal(edit self) {
+  @commit()
+  @append()
+}
+
+fn Job.append(edit self) {
+  @log.add(journal.encode(Record { number: @records, events: @unsaved }))
+  @log.sync()
+  @records += 1
+  @unsaved.clear()
+}

@@ -1,0 +1,75 @@
+// The journal's format. Each record is a line, which is synced before the next is written. So a
+// crash can tear only the last one, and nothing was done on the strength of that.
+import crc
+import json { Json }
+import ./households { Household }
+import ./ledger { Event, Ledger }
+
+// A journal begins with its households, and every later record holds events.
+pub data Record { number: Size, households: List<Household> = [], events: List<Event> = [] }
+
+Record is Json {
+  is_saved = true
+  omits_defaults = true
+}
+
+// JSON never has this byte, so a record can be found even if the newline before it is damaged.
+const record_start: u8 = 0x1e
+
+// `size` is where the last whole record ends.
+pub data Contents { ledger: Ledger, records: Size, size: Size }
+
+pub data Damaged { line: Size }
+
+Damaged is Shown {
+  fn text(self) -> LogLine {
+    "the journal is damaged at line {@line}, so it can't say what was printed"
+  }
+}
+
+pub fn encode(record: Record) -> Text {
+  body = json.encode(record)
+  "{Char(record_start)}{checksum(body)} {body}\n"
+}
+
+fn checksum(body: [u8]) -> Text { crc.crc32(0, body).hex(8) }
+
+// Returns the JSON of a line whose checksum is right.
+fn body_of(line: [u8]) -> [u8]? {
+  (sum, some(body)) = (try line.strip_prefix([record_start])).cut(' ') else return none
+  if sum == checksum(body).bytes { body } else { none }
+}
+
+fn has_whole_record(bytes: [u8]) -> Bool {
+  bytes.split('\n').any(line => {
+    line.find_last(record_start) is some(start) and body_of(line[start..]) is not none
+  })
+}
+
+// Leaves out a torn last record. Any other damage is a failure, since it could hide that a piece
+// was sent.
+pub fn replay(saved: [u8]) -> Contents {
+  (first, first_size) = read_record(saved, 0) else fail Damaged { line: 1 }
+  var ledger = Ledger.new(first.households), records: Size = 1, size = first_size
+  while read_record(saved[size..], records) is some((record, record_size)) {
+    for event in record.events {
+      ledger.apply(event) catch _ { fail Damaged { line: records + 1 } }
+    }
+
+    records += 1
+    size += record_size
+  }
+
+  // A last record that lacks only its newline is torn too.
+  rest = saved[size..]
+  if has_whole_record(rest[..rest.find_last('\n') else 0]) { fail Damaged { line: records + 1 } }
+  Contents { ledger, records, size }
+}
+
+// Returns the record that `bytes` begins with, and its size, if it's whole and has this number.
+fn read_record(bytes: [u8], number: Size) -> (Record, Size)? {
+  end = try bytes.find('\n')
+  body = try body_of(bytes[..end])
+  record = try json.try_decode<Record>(try body.utf8())
+  if record.number == number { (record, end + 1) } else { none }
+}
