@@ -4,10 +4,14 @@ import io
 import ./households { Household }
 import ./journal { Record }
 import ./ledger { Event, Ledger }
+import ./reports
 
 // All that the program puts in a job's folder.
 pub table Entry | file_name: Str {
   journal       | "journal"
+  households    | "households.csv"
+  reprint       | "reprint.csv"
+  tickets       | "tickets.txt"
 }
 
 pub type Job {
@@ -34,6 +38,8 @@ pub fn create(folder: Path, take households: List<Household>) {
 
 // The journal stays locked until the Job is dropped, or the process ends in any way.
 pub fn Job.open(folder: Path) -> Job {
+  claim if succeeds { result.unsaved.is_empty() }
+
   path = path_in(folder, :journal)
   if not io.exists(path) { fail error.other("there's no job in {folder.display()}") }
   var log = io.open_appender(path, wait: 0s) catch io.Error { reason: :busy, .. } {
@@ -78,4 +84,12 @@ fn Job.append(edit self) {
   @log.sync()
   @records += 1
   @unsaved.clear()
+}
+
+pub fn Job.save_reports(self) {
+  proved require @unsaved.is_empty()
+
+  io.save(@path(:households), reports.household_list(@ledger))
+  io.save(@path(:reprint), reports.reprint_list(@ledger))
+  io.save(@path(:tickets), reports.tickets(@ledger))
 }

@@ -5,14 +5,16 @@ import io
 import system
 import ./demo/customers as demo_customers
 import ./households
-import ./job
+import ./job { Job }
+import ./reports
 
 // Renders bank statements, and prints them into mail trays.
 data Mailroom { command: Command }
 
 type Command =
   | new(job: cli.File, customers: cli.FileOrDash)  // start a job from a file of customers
-  | demo_customers(demo_customers.Options)         // print a file of made-up customers
+  | report(job: cli.File)  // write the job's lists and tickets again, as after a crash
+  | demo_customers(demo_customers.Options)  // print a file of made-up customers
 
 Mailroom is cli.Cli { command as "COMMAND" }
 
@@ -22,9 +24,19 @@ fn new_job(folder: Path, customer_file: Path?) {
   job.create(folder, households.group(households.parse_customers(text)))
 }
 
+// Returns the exit code, which is 0 only if every household is confirmed.
+fn report(job: Job) -> u8 {
+  proved require job.unsaved.is_empty()
+
+  job.save_reports()
+  io.write_stdout(reports.summary(job.ledger))
+  if job.ledger.fates.all(fate => fate is :confirmed(_)) { 0 } else { 1 }
+}
+
 fn run(command: Command) -> u8 {
   match command {
     :new(folder, customers) => new_job(folder.path(), customers.path())
+    :report(folder) => return report(Job.open(folder.path()))
     :demo_customers(options) => demo_customers.print(options)
   }
 

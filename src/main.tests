@@ -1,7 +1,6 @@
 // These tests run the real main on a simulated machine.
 import server/scenarios { CommandResult, read_file, run_command }
 import ./helpers { header }
-import ./journal
 
 test "made-up customers are valid, and a seed repeats them" with scenarios {
   scenarios.run(main, autostart: false, () => {
@@ -21,13 +20,11 @@ test "a job is never started over" with scenarios {
     expect run_command("new job -", input: "{header}A1,Ann,H1,1 Elm St,10000") == CommandResult {}
     expect run_command("new job -", input: header)
       == refusal(`"job" already has a file named journal`)
-    expect job_households() == ["H1"]
+    expect run_command("report job").exit_code == 1
+    expect read_file("job/reprint.csv")
+        ?.ends_with("note\nH1,10000,A1,withheld,,,,,not rendered yet\n")
+      == true
   })
-}
-
-fn job_households() -> List<Text> {
-  saved = read_file("job/journal") else panic("there's a job")
-  journal.replay(saved).ledger.households.map(household => household.id)
 }
 
 test "a bad customer file starts no job" with scenarios {
@@ -38,6 +35,6 @@ test "a bad customer file starts no job" with scenarios {
       == refusal("zip: must look like 02134 or 02134-1001, on line 2")
     expect run_command("new job -", input: [0xff]) == refusal("the customer file isn't UTF-8")
     expect run_command("new job -", input: "").exit_code == 2
-    expect read_file("job/journal") is none
+    expect run_command("report job") == refusal("there's no job in job")
   })
 }

@@ -16,6 +16,9 @@ pub type Tray {
     every earlier in 0..later { @slots[earlier].household < @slots[later].household }
   }
 
+// The number that printers and people know a tray by, given its position in the job.
+pub fn number(position: Size) -> Int { position + 1 }
+
 pub fn Tray.new(envelope: Envelope, limit: Count) -> Tray { Tray { envelope, limit } }
 
 pub fn Tray.accepts(self, slot: Slot) -> Bool {

@@ -1,0 +1,60 @@
+import ./helpers { households_of }
+import ./ledger { Event, Placement }
+
+// H1 is confirmed, H2 is uncertain, H3 was rendered but not sent, and H4 failed to render.
+fn after_a_jam() -> Ledger {
+  var ledger = Ledger.new(households_of("""
+    A1,Ann,H1,1 Elm St,02101
+    A2,Bo,H2,2 Elm St,02102-0001
+    A3,Cy,H2,2 Elm St,02102-0001
+    A4,Di,H3,3 Elm St,02103
+    A5,Ed,H4,4 Elm St,02104
+    """))
+  events: List<Event> = [
+    :changed(2, :withheld("the flat printer jammed, twice", Extent { pages: 20, sheets: 10 })),
+    :changed(3, :withheld("no page", none)),
+    :tray_started(:letter, 9),
+    :changed(0, :sent(Placement { tray: 0, extent: Extent { pages: 1, sheets: 1 } })),
+    :changed(0, :confirmed),
+    :changed(1, :sent(Placement { tray: 0, extent: Extent { pages: 4, sheets: 3 } })),
+    :changed(1, :sheets_reported(2)),
+  ]
+  for event in events { ledger.apply(event) }
+  ledger
+}
+
+test "every household is listed once, and the withheld ones are the reprint list" {
+  lines = household_list(after_a_jam()).lines().map(line => "{line}")
+  expect lines == [
+    "household,zip,accounts,status,tray,envelope,pages,sheets,note",
+    "H1,02101,A1,confirmed,1,letter,1,1,",
+    "H2,02102-0001,A2 A3,uncertain,1,letter,4,3,the printer reported 2 of 3 sheets",
+    `H3,02103,A4,withheld,,flat,20,10,"the flat printer jammed, twice"`,
+    "H4,02104,A5,withheld,,,,,no page",
+  ]
+  expect reprint_list(after_a_jam()) == "{lines[0]}\n{lines[3]}\n{lines[4]}\n"
+}
+
+test "a tray with an uncertain piece is held" {
+  expect tickets(after_a_jam()) == """
+    TRAY 1: letter, ZIP 02101 to 02102-0001
+    2 pieces, 4 of 9 sheets
+    HOLD: 1 uncertain
+        1  02101       H1  1 sheet
+        2  02102-0001  H2  3 sheets  UNCERTAIN: the printer reported 2 of 3 sheets
+    \u{c}
+
+    """
+}
+
+test "the summary accounts for every page" {
+  expect summary(after_a_jam()) == """
+               households      pages     sheets
+    confirmed           1          1          1
+    withheld            2         20         10
+    uncertain           1          4          3
+    total               4         25         14
+    Look for H2 in tray 1: the printer reported 2 of 3 sheets.
+
+    """
+}
