@@ -4,6 +4,7 @@ import io
 import ./households { Household }
 import ./journal { Record }
 import ./ledger { Event, Ledger }
+import ./pieces { Extent }
 import ./reports
 
 // All that the program puts in a job's folder.
@@ -12,6 +13,7 @@ pub table Entry | file_name: Str {
   households    | "households.csv"
   reprint       | "reprint.csv"
   tickets       | "tickets.txt"
+  spool         | "spool"
 }
 
 pub type Job {
@@ -64,6 +66,10 @@ pub fn Job.record(edit self, event: Event) {
   @unsaved.push(event)
 }
 
+pub fn Job.withhold(edit self, household: Size, reason: Str, rendered: Extent?) {
+  @record(:changed(household, :withheld(reason, rendered)))
+}
+
 // After a failure the ledger is ahead of the journal, so the Job has to be dropped.
 pub fn Job.commit(edit self) {
   claim identical(@ledger, old @ledger)
@@ -92,4 +98,9 @@ pub fn Job.save_reports(self) {
   io.save(@path(:households), reports.household_list(@ledger))
   io.save(@path(:reprint), reports.reprint_list(@ledger))
   io.save(@path(:tickets), reports.tickets(@ledger))
+}
+
+// Call this before a change, so that a crash leaves no stale list for someone to act on.
+pub fn Job.remove_reports(self) {
+  for entry in [Entry.reprint, :households, :tickets] { io.remove(@path(entry)) }
 }

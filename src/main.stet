@@ -4,8 +4,10 @@ import error
 import io
 import system
 import ./demo/customers as demo_customers
+import ./demo/renderer as demo_renderer
 import ./households
 import ./job { Job }
+import ./print_run
 import ./reports
 
 // Renders bank statements, and prints them into mail trays.
@@ -13,8 +15,10 @@ data Mailroom { command: Command }
 
 type Command =
   | new(job: cli.File, customers: cli.FileOrDash)  // start a job from a file of customers
+  | print(job: cli.File, print_run.Options)  // render and print every withheld household
   | report(job: cli.File)  // write the job's lists and tickets again, as after a crash
   | demo_customers(demo_customers.Options)  // print a file of made-up customers
+  | demo_renderer(demo_renderer.Options)  // act as a renderer of made-up statements
 
 Mailroom is cli.Cli { command as "COMMAND" }
 
@@ -22,6 +26,12 @@ fn new_job(folder: Path, customer_file: Path?) {
   contents = io.reader_or_stdin(customer_file).read_all()
   text = contents.utf8() else fail error.other("the customer file isn't UTF-8")
   job.create(folder, households.group(households.parse_customers(text)))
+}
+
+fn print(folder: Path, options: print_run.Options) -> u8 {
+  var job = Job.open(folder)
+  print_run.run(edit job, options)
+  report(job)
 }
 
 // Returns the exit code, which is 0 only if every household is confirmed.
@@ -36,14 +46,16 @@ fn report(job: Job) -> u8 {
 fn run(command: Command) -> u8 {
   match command {
     :new(folder, customers) => new_job(folder.path(), customers.path())
+    :print(folder, options) => return print(folder.path(), options)
     :report(folder) => return report(Job.open(folder.path()))
     :demo_customers(options) => demo_customers.print(options)
+    :demo_renderer(options) => return demo_renderer.render(options)
   }
 
   0
 }
 
-fn main() -> u8 {
+pub fn main() -> u8 {
   mailroom = cli.read<Mailroom>("mailroom") catch e { return cli.report(e) }
   run(mailroom.command) catch e { io.report(2, "mailroom: {system.unquoted_line("{e}")}") }
 }

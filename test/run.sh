@@ -4,3 +4,7 @@ set -eu
 
 "$PROGRAM" demo-customers --households 200 > customers.csv
 [ "$(cut -d, -f3 customers.csv | sort -u | wc -l)" = 201 ]
+
+"$PROGRAM" new job customers.csv
+"$PROGRAM" print job --renderer '"$PROGRAM" demo-renderer --fail-percent 5' || [ $? = 1 ]
+grep -q 'exited with code 1' job/reprint.csv

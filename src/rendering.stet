@@ -1,0 +1,67 @@
+// Runs a renderer for each customer, several at a time. Each gets a process of its own, so that no
+// renderer ever holds two customers' data.
+import exec
+import json
+import tasks
+import ./households { Customer, Household }
+import ./job { Job }
+import ./pieces { Count, FailedRendering }
+import ./shell
+import ./spool { Spool, Spooled }
+
+pub data Options { command: Text, jobs: Count, timeout: Duration, max_bytes: Count }
+
+pub data Canceled {}
+
+type Outcome = spooled(Spooled) | failed(FailedRendering)
+
+// Renders the households on the reprint list, and returns the pieces that can be printed, in postal
+// order. If it fails, it has recorded nothing.
+pub fn render_all(
+  edit job: Job,
+  spool: Spool,
+  options: Options,
+  tray_sheets: Count,
+) -> List<Spooled> {
+  wanted = job.ledger.reprint_list()
+  outcomes = tasks.map(wanted, max_tasks: options.jobs, at => {
+    render_household(at, job.ledger.households[at], spool, options)
+  })
+
+  var printable = List<Spooled>()
+  for i, outcome in outcomes {
+    match outcome {
+      :failed(failure) => {
+        job.withhold(wanted[i], "the renderer of {failure.account} {failure.problem}", none)
+      }
+      :spooled(piece) if piece.extent.sheets > tray_sheets => {
+        job.withhold(piece.household, "too thick for a tray of {tray_sheets} sheets", piece.extent)
+      }
+      :spooled(piece) => {
+        job.withhold(piece.household, "not sent to its printer", piece.extent)
+        printable.push(piece)
+      }
+    }
+  }
+
+  printable
+}
+
+fn render_household(at: Size, household: Household, spool: Spool, options: Options) -> Outcome {
+  runs = household.members.map(member => run_renderer(member, options))
+  if tasks.is_canceled() { fail Canceled {} }
+  piece = pieces.gather(household, runs) catch failure { return :failed(failure) }
+  :spooled(spool.put(at, piece))
+}
+
+fn run_renderer(customer: Customer, options: Options) -> exec.RunResult {
+  exec.run(
+    shell.command(options.command),
+    shell.start_options(),
+    timeout: options.timeout,
+    max_output_bytes: options.max_bytes,
+    input: "{json.encode(customer)}\n",
+  ) catch e {
+    e.result
+  }
+}

@@ -1,0 +1,46 @@
+// Keeps rendered pieces on the disk until their printer asks, since a month's may not fit in
+// memory.
+import error
+import io
+import sha256
+import ./households { Id }
+import ./pieces { Extent, Piece }
+
+pub type Spool { folder: Path }
+
+// A receipt for a piece in the spool. `household` is its position in the job.
+pub type Spooled {
+  pub readonly household: Size,
+  pub readonly id: Id,
+  pub readonly extent: Extent,
+  digest: [u8; 32],
+}
+
+// Discards whatever an interrupted run left.
+pub fn Spool.create(folder: Path) -> Spool {
+  io.remove_tree(folder)
+  io.make_private_folders(folder)
+  Spool { folder }
+}
+
+// Nothing here has to outlast a crash, since the next run renders it again.
+pub fn Spool.put(self, household: Size, piece: Piece) -> Spooled {
+  io.save(@path(household), piece.sides, durable: false)
+  Spooled {
+    household,
+    id: piece.household,
+    extent: piece.extent,
+    digest: sha256.sha256(piece.sides),
+  }
+}
+
+// Returns the piece's sides, and fails if the file holds anything else.
+pub fn Spool.get(self, spooled: Spooled) -> List<u8> {
+  sides = io.read(@path(spooled.household))
+  if sha256.sha256(sides) != spooled.digest { fail error.other("its file has changed") }
+  sides
+}
+
+pub fn Spool.remove(self) { io.remove_tree(@folder) }
+
+fn Spool.path(self, household: Size) -> Path { "{@folder}/{household}" }
