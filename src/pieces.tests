@@ -1,11 +1,7 @@
-import ./helpers { households_of }
+import ./helpers { households_of, wrote }
 
 fn couple() -> Household {
   households_of("A1,Ann,H1,1 Elm St,10000\nA2,Bo,H1,1 Elm St,10000\n")[0]
-}
-
-fn wrote(output: Str) -> exec.RunResult {
-  exec.RunResult { status: :exited(0), unchecked_output: copy output.bytes, complete: true }
 }
 
 fn with_second(run: exec.RunResult) -> Piece { gather(couple(), [wrote("a\u{c}end A1 1\n"), run]) }

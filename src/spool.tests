@@ -1,0 +1,15 @@
+import system { FakeDisk }
+import ./helpers { piece_of }
+
+with Fs, Disk, FileInfo, FileControl = FakeDisk.new()
+
+test "a piece's file can't stand in for another's" {
+  spool = Spool.create("spool")
+  first = spool.put(0, piece_of("H1", sheets: 1))
+  second = spool.put(1, piece_of("H2", sheets: 1))
+  expect spool.get(first) == piece_of("H1", sheets: 1).sides
+
+  io.rename("spool/0", "spool/1")
+  expect spool.get(first) fails io.Error { reason: :missing, .. }
+  expect spool.get(second) fails error.Error { .. }
+}
