@@ -3,23 +3,78 @@ import csv
 import io
 import json
 import tasks
-import server/scenarios { read_file, run_command }
+import server/scenarios { CommandResult, read_file, run_command }
 import ./helpers { header }
 import ./households { Customer }
+import ./main
+
+pub fn scene(story: fn()) {
+  scenarios.run(main.main, autostart: false, other_programs: _ => shell(), story)
+}
+
+pub fn print_command(renderer: Str = "render", letter: Str = "letter", options: Str = "") -> Text {
+  "print job --renderer {renderer} --letter {letter} --flat flat --parcel parcel {options}".trim()
+}
+
+pub fn print(renderer: Str = "render", letter: Str = "letter", options: Str = "") -> CommandResult {
+  run_command(print_command(renderer, letter, options))
+}
 
 // Plays `sh -c LINE`. A line is a name and a number, as in jam:2.
-pub fn shell() -> u8 {
+fn shell() -> u8 {
   [_, line] = Env.args() else panic("a shell gets -c and a line")
   (name, number) = line.cut(':')
   play(name, number?.to_int() else 0) catch _ { 70 }
 }
 
-fn play(name: Str, _number: Int) -> u8 {
+fn play(name: Str, number: Int) -> u8 {
   match name {
     "render" => render(is_mended: false)
     "mended" => render(is_mended: true)
+    "letter" | "flat" | "parcel" => printer(name, "", 0)
+    "jam" | "empty" | "hang" | "miscount" | "greedy" => printer("letter", name, number)
+    "chat" => {
+      while tasks.sleep(10s) is :woke { io.write_stdout("ready\n") }
+      0
+    }
     else => 127
   }
+}
+
+// Prints a sheet a second, and adds a line to paper/NAME for each piece that it begins. Its trouble
+// comes at the piece with this number, counting from 1.
+fn printer(name: Str, trouble: Str, troubled_piece: Int) -> u8 {
+  var input = io.stdin(), count = 0
+  io.make_folders("paper")
+  if trouble == "greedy" { io.write_stdout("ready\n") }
+  loop {
+    count += 1
+    now = if count == troubled_piece { trouble } else { "" }
+    if now == "empty" { return 0 }
+    io.write_stdout("ready\n")
+    line = (input.read_line() else return 0).utf8_lossy()
+    ["piece", id, _, sheet_count, byte_count] = line.words().list() else return 65
+    sheets = sheet_count.to_int() else return 65
+    size = byte_count.to_int() else return 65
+    if input.fill(size) < size { return 65 }
+    sides = input.buffered()[..size].utf8_lossy()
+    input.skip(size)
+    if input.read_line() != "end {id}".into_bytes() { return 65 }
+
+    io.append_lines("paper/{name}", "{id} {sides.replace("\u{c}", ",")}\n")
+    for sheet in 1..=sheets {
+      _ = tasks.sleep(if now == "hang" { 24h } else { 1s })
+      io.write_stdout("sheet {id} {sheet}\n")
+      if now is "jam" | "greedy" { return 1 }
+    }
+
+    io.write_stdout("done {id} {if now == "miscount" { sheets + 1 } else { sheets }}\n")
+  }
+}
+
+// The households that this printer has put on paper, in order.
+pub fn paper(name: Str) -> List<Text> {
+  (read_file("paper/{name}") else "").lines().map(line => "{line.cut(' ').0}")
 }
 
 // A customer's name is their page count, and then how their renderer misbehaves, if it does. Each
@@ -61,3 +116,5 @@ pub fn rows(file: Str = "households.csv") -> List<Row> {
 }
 
 pub fn notes() -> List<Text> { rows().map(row => row.note) }
+
+pub fn statuses() -> Text { rows().map(row => row.status).join(" ") }

@@ -2,18 +2,29 @@
 import cli
 import ./job { Job }
 import ./pieces { Count }
+import ./printing
 import ./rendering
 import ./spool { Spool }
 
 pub data Options {
   renderer: cli.Setting,                  // the shell line that renders one statement
+  letter: cli.Setting,                    // the printer for up to 6 sheets
+  flat: cli.Setting,                      // the printer for 7 to 50 sheets
+  parcel: cli.Setting,                    // the printer for the rest
   tray_sheets: Count = 500,               // the most sheets in a tray
   jobs: Count = 4,                        // how many renderers run at once
+  window: Count = 8,                      // the most unconfirmed pieces in a printer
+  printer_timeout: Timeout = 5m,          // how long a printer may make no progress
   render_timeout: Timeout = 1m,           // the time limit for each statement
   max_statement_bytes: Count = 64 << 20,  // a renderer that writes more has failed
 }
 
-pub Options is cli.Cli { renderer as "--renderer COMMAND" }
+pub Options is cli.Cli {
+  renderer as "--renderer COMMAND"
+  letter as "--letter COMMAND"
+  flat as "--flat COMMAND"
+  parcel as "--parcel COMMAND"
+}
 
 type Timeout = Duration where it > 0s
 
@@ -29,7 +40,15 @@ pub fn run(edit job: Job, options: Options) {
     max_bytes: options.max_statement_bytes,
   }
 
-  _ = rendering.render_all(edit job, spool, renderer, options.tray_sheets)
+  printers = printing.Options {
+    commands: [options.letter.text(), options.flat.text(), options.parcel.text()],
+    tray_sheets: options.tray_sheets,
+    window: options.window,
+    timeout: options.printer_timeout,
+  }
+
+  printable = rendering.render_all(edit job, spool, renderer, options.tray_sheets)
+  printing.print_all(edit job, spool, printable, printers)
   job.seal()
   spool.remove()
 }

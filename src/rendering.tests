@@ -1,15 +1,10 @@
-import server/scenarios { now, read_file, run_command }
-import ./fakes { new_job, notes, rows }
-import ./main
-
-fn scene(story: fn()) {
-  scenarios.run(main.main, autostart: false, other_programs: _ => fakes.shell(), story)
-}
+import server/scenarios { now, read_file }
+import ./fakes { new_job, notes, paper, print, rows, scene }
 
 test "one bad rendering withholds its whole household, and says why" with scenarios {
   scene(() => {
     new_job(["3+1", "1+2 crashes", "2 truncates+1", "1 hangs", "100", "21"])
-    _ = run_command("print job --renderer render --max-statement-bytes 500 --tray-sheets 10")
+    _ = print(options: "--max-statement-bytes 500 --tray-sheets 10")
     expect notes()[1..] == [
       "the renderer of A2-2 exited with code 3",
       "the renderer of A3-1 didn't end with its account and page count",
@@ -18,7 +13,10 @@ test "one bad rendering withholds its whole household, and says why" with scenar
       "too thick for a tray of 10 sheets",
     ]
     expect rows().map(row => row.sheets) == [3, none, none, none, none, 11]
-    expect read_file("job/spool/0") is none
+    expect read_file("job/spool/0") is none and paper("letter") == ["H1"]
+
+    expect print(renderer: "mended").exit_code == 0
+    expect paper("letter") == ["H1", "H2", "H3", "H4"]
   })
 }
 
@@ -26,7 +24,7 @@ test "renderers run at the same time, up to --jobs" with scenarios {
   scene(() => {
     new_job(List.filled(6, "1 hangs"))
     start = now()
-    _ = run_command("print job --renderer render --jobs 3 --render-timeout 10s")
+    _ = print(options: "--jobs 3 --render-timeout 10s")
     expect 20_000 <= now() - start < 21_000
   })
 }

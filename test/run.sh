@@ -6,5 +6,6 @@ set -eu
 [ "$(cut -d, -f3 customers.csv | sort -u | wc -l)" = 201 ]
 
 "$PROGRAM" new job customers.csv
-"$PROGRAM" print job --renderer '"$PROGRAM" demo-renderer --fail-percent 5' || [ $? = 1 ]
+"$PROGRAM" print job --renderer '"$PROGRAM" demo-renderer --fail-percent 5' \
+  --letter false --flat false --parcel false || [ $? = 1 ]
 grep -q 'exited with code 1' job/reprint.csv

@@ -1,0 +1,142 @@
+// The loop that runs the three printers side by side, and puts their pieces in trays.
+import children { Children }
+import exec
+import system
+import ./job { Job }
+import ./ledger { Event, Placement }
+import ./pieces { Count, Envelope, envelope_for }
+import ./printer { Printer }
+import ./shell
+import ./spool { Spool, Spooled }
+import ./trays { Slot }
+
+// `commands` has a shell line for each envelope, in the order of `Envelope.all`.
+pub data Options { commands: List<Text>, tray_sheets: Count, window: Count, timeout: Duration }
+
+// How long a printer has between SIGTERM and SIGKILL.
+const grace = 3s
+
+// One envelope's printer, and the tray that it's filling. A run never adds to an earlier run's
+// tray, which may have left the room.
+type Lane { printer: Printer, tray: Size? = none }
+
+type Outgoing { envelope: Envelope, piece: Spooled, tray: Size, sides: List<u8> }
+
+type Floor { options: Options, spool: Spool, lanes: List<Lane>, processes: Children<Envelope> }
+
+// `printable` is in postal order, and each of its pieces fits in an empty tray.
+pub fn print_all(edit job: Job, spool: Spool, printable: [Spooled], options: Options) {
+  lanes = Envelope.all.map(envelope => {
+    own = printable.filter(piece => envelope_for(piece.extent.sheets) == envelope)
+    Lane { printer: Printer.new(own, options.window) }
+  })
+
+  // The window limits what's queued for a printer.
+  var floor = Floor { options, spool, lanes, processes: Children.new(system.no_limit) }
+  floor.start_printers()
+  while not floor.processes.is_empty() {
+    floor.processes.wait()
+    while floor.processes.next() is some(news) { floor.handle(edit job, news) }
+    floor.feed(edit job)
+  }
+}
+
+fn Floor.start_printers(edit self) {
+  for envelope in Envelope.all {
+    if not @lanes[Int(envelope)].printer.has_waiting() { continue }
+    started = exec.start(shell.command(@options.commands[Int(envelope)]), exec.Start {
+      ..shell.start_options(),
+      input: :pipe,
+      output: :pipe,
+    })
+
+    if not @processes.add(envelope, started, @options.timeout, exec.StopOptions { grace }) {
+      panic("each envelope has one printer")
+    }
+  }
+}
+
+fn Floor.handle(edit self, edit job: Job, take news: children.Event<Envelope>) {
+  match take news {
+    :output(envelope, output) => @hear(edit job, envelope, output)
+    :exited(envelope, result) => {
+      ending = pieces.describe_end(result)
+      if result.status is not :exited(0) or @lanes[Int(envelope)].printer.has_waiting() {
+        @give_up(edit job, envelope, ending)
+      }
+    }
+    :error(_, _) | :writable(_) => {}
+  }
+}
+
+fn Floor.hear(edit self, edit job: Job, envelope: Envelope, take output: List<u8>) {
+  var events = List<Event>()
+  @lanes[Int(envelope)].printer.hear(output, edit events) catch fault {
+    @give_up(edit job, envelope, fault.problem)
+    @processes.stop(envelope)
+  }
+
+  for event in events { job.record(event) }
+
+  // Only progress earns more time, so a printer can't hold the run up by chatting.
+  if not events.is_empty() { @processes.set_time_limit(envelope, @options.timeout) }
+}
+
+// What the printer was sent and hasn't confirmed is already uncertain, and stays so.
+fn Floor.give_up(edit self, edit job: Job, envelope: Envelope, problem: Str) {
+  reason = "the {envelope} printer {problem}"
+  Log.line("mailroom: {system.unquoted_line(reason)}")
+  for piece in @lanes[Int(envelope)].printer.take_waiting() {
+    job.withhold(piece.household, reason, piece.extent)
+  }
+}
+
+// Sends each printer what it has asked for. One sync covers those pieces, and this round's news.
+fn Floor.feed(edit self, edit job: Job) {
+  var batch = List<Outgoing>()
+  for envelope in Envelope.all {
+    while @lanes[Int(envelope)].printer.take_next() is some(piece) {
+      sides = @spool.get(piece) catch e {
+        job.withhold(piece.household, "it couldn't be read from the spool: {e}", piece.extent)
+        continue
+      }
+
+      tray = @place(edit job, envelope, piece)
+      @lanes[Int(envelope)].printer.sent(piece)
+      batch.push(Outgoing { envelope, piece, tray, sides })
+    }
+  }
+
+  job.commit()
+  for outgoing in batch { @send(job, outgoing) }
+  for envelope in Envelope.all {
+    if not @lanes[Int(envelope)].printer.has_waiting() { @processes.close(envelope) }
+  }
+}
+
+// Records the piece as sent, in a new tray if it doesn't fit in the current one. Returns the tray.
+fn Floor.place(edit self, edit job: Job, envelope: Envelope, piece: Spooled) -> Size {
+  slot = Slot { household: piece.household, extent: piece.extent }
+  edit lane = @lanes[Int(envelope)]
+  if not (lane.tray is some(current) and job.ledger.trays[current].accepts(slot)) {
+    lane.tray = job.ledger.trays.size
+    job.record(:tray_started(envelope, @options.tray_sheets))
+  }
+
+  tray = lane.tray else panic("a tray was just started")
+  job.record(:changed(piece.household, :sent(Placement { tray, extent: piece.extent })))
+  tray
+}
+
+fn Floor.send(edit self, job: Job, outgoing: Outgoing) {
+  // A piece leaves only once the journal on the disk lists it as uncertain.
+  proved require job.unsaved.is_empty()
+  require job.ledger.fates[outgoing.piece.household] is :uncertain(_, _)
+
+  frame = printer.frame(outgoing.piece, trays.number(outgoing.tray), outgoing.sides)
+  match @processes.send(outgoing.envelope, frame) {
+    :queued => @processes.set_time_limit(outgoing.envelope, @options.timeout)
+    :closed => {}  // It has stopped reading, so it will exit or time out.
+    :full => panic("a printer's queue has no limit")
+  }
+}

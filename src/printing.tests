@@ -1,0 +1,61 @@
+import server/scenarios { read_file }
+import ./fakes { new_job, notes, paper, print, rows, scene, statuses }
+
+test "each piece goes whole to its printer, in postal order, and fills trays" with scenarios {
+  scene(() => {
+    new_job(["12", "3+1", "13", "1", "101", "1+1+1+1+1+1+1", "2 crashes+1", "2"])
+    expect print(options: "--tray-sheets 51").exit_code == 1
+    expect paper("letter") == ["H1", "H2", "H4", "H8"]
+    expect paper("flat") == ["H3", "H6"] and paper("parcel") == ["H5"]
+    expect read_file("paper/letter")?.contains("H2/A2-1,H2/A2-1,H2/A2-1,,H2/A2-2,,\n") == true
+    expect rows("reprint.csv").map(row => row.household) == ["H7"]
+  })
+}
+
+test "a piece that doesn't fit starts the next tray" with scenarios {
+  scene(() => {
+    new_job(["6", "4", "2", "10", "2"])
+    expect print(options: "--tray-sheets 5").exit_code == 0
+    expect rows().map(row => row.tray) == [1, 1, 2, 3, 4]
+  })
+}
+
+test "a jam leaves one piece uncertain, and the next run prints only the rest" with scenarios {
+  scene(() => {
+    new_job(["2", "6", "2", "20"])
+    expect print(letter: "jam:2").stderr == "mailroom: the letter printer exited with code 1\n"
+    expect statuses() == "confirmed uncertain withheld confirmed"
+    expect notes()[1..3]
+      == ["the printer reported 1 of 3 sheets", "the letter printer exited with code 1"]
+
+    expect print().exit_code == 1
+    expect statuses() == "confirmed uncertain confirmed confirmed"
+    expect paper("letter") == ["H1", "H2", "H3"] and paper("flat") == ["H4"]
+    expect rows()[2].tray == 3
+  })
+}
+
+table Trouble  | line: Str    | statuses: Str {
+  missing      | "missing"    | "withheld withheld withheld withheld"
+  out_of_paper | "empty:2"    | "confirmed withheld withheld withheld"
+  hangs        | "hang:2"     | "confirmed uncertain withheld withheld"
+  miscounts    | "miscount:2" | "confirmed uncertain withheld withheld"
+  reads_ahead  | "greedy:2"   | "confirmed uncertain uncertain withheld"
+  chats        | "chat"       | "uncertain uncertain withheld withheld"
+}
+
+test "however a printer stops, just what it was sent is uncertain" with scenarios {
+  trouble = each(Trouble.all)
+  scene(() => {
+    new_job(["2", "2", "2", "2", "20"])
+    expect print(letter: trouble.line, options: "--window 2").exit_code == 1
+    expect statuses() == "{trouble.statuses} confirmed"
+  })
+}
+
+test "a slow printer isn't stopped while it makes progress" with scenarios {
+  scene(() => {
+    new_job(["12", "12"])
+    expect print(options: "--printer-timeout 2s").exit_code == 0
+  })
+}
