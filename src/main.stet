@@ -4,6 +4,7 @@ import error
 import io
 import system
 import ./demo/customers as demo_customers
+import ./demo/printer as demo_printer
 import ./demo/renderer as demo_renderer
 import ./households
 import ./job { Job }
@@ -19,6 +20,7 @@ type Command =
   | report(job: cli.File)  // write the job's lists and tickets again, as after a crash
   | demo_customers(demo_customers.Options)  // print a file of made-up customers
   | demo_renderer(demo_renderer.Options)  // act as a renderer of made-up statements
+  | demo_printer(demo_printer.Options)  // act as a printer that writes to files
 
 Mailroom is cli.Cli { command as "COMMAND" }
 
@@ -50,6 +52,7 @@ fn run(command: Command) -> u8 {
     :report(folder) => return report(Job.open(folder.path()))
     :demo_customers(options) => demo_customers.print(options)
     :demo_renderer(options) => return demo_renderer.render(options)
+    :demo_printer(options) => return demo_printer.print(options)
   }
 
   0
