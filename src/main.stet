@@ -2,6 +2,7 @@
 import cli
 import error
 import io
+import sockets
 import system
 import ./demo/customers as demo_customers
 import ./demo/printer as demo_printer
@@ -32,8 +33,12 @@ fn new_job(folder: Path, customer_file: Path?) {
 
 fn print(folder: Path, options: print_run.Options) -> u8 {
   var job = Job.open(folder)
-  print_run.run(edit job, options)
-  report(job)
+  signal = print_run.run(edit job, options)
+  exit_code = report(job)
+
+  // Shells expect a program to end by the signal that it received.
+  if signal is some(kind) { Signals.exit_with_signal(kind) }
+  exit_code
 }
 
 // Returns the exit code, which is 0 only if every household is confirmed.

@@ -1,5 +1,8 @@
 // The print command, which renders and prints whatever is on a job's reprint list.
 import cli
+import sockets { SignalQueue }
+import tasks
+import unix { SignalKind }
 import ./job { Job }
 import ./pieces { Count }
 import ./printing
@@ -28,11 +31,27 @@ pub Options is cli.Cli {
 
 type Timeout = Duration where it > 0s
 
-pub fn run(edit job: Job, options: Options) {
+// Returns the signal that cut the run short, if one did.
+pub fn run(edit job: Job, options: Options) -> SignalKind? {
   claim if succeeds { job.unsaved.is_empty() }
 
   job.remove_reports()
   spool = Spool.create(job.path(:spool))
+  signal = sockets.receive_signals([:int, :term, :hup], signals => {
+    render_and_print(edit job, spool, options, signals)
+  })
+
+  job.seal()
+  spool.remove()
+  signal
+}
+
+fn render_and_print(
+  edit job: Job,
+  spool: Spool,
+  options: Options,
+  signals: SignalQueue,
+) -> SignalKind? {
   renderer = rendering.Options {
     command: options.renderer.text(),
     jobs: options.jobs,
@@ -47,8 +66,16 @@ pub fn run(edit job: Job, options: Options) {
     timeout: options.printer_timeout,
   }
 
-  printable = rendering.render_all(edit job, spool, renderer, options.tray_sheets)
-  printing.print_all(edit job, spool, printable, printers)
-  job.seal()
-  spool.remove()
+  // Nothing is on paper yet, so a signal just cancels the rendering.
+  var signal: SignalKind? = none
+  printable = tasks.cancel_when_with(
+    edit signal,
+    () => rendering.render_all(edit job, spool, renderer, options.tray_sheets),
+    (edit received) => { received = signals.next() },
+  ) catch e {
+    if signal is none { fail e }
+    return signal
+  }
+
+  signal else printing.print_all(edit job, spool, printable, printers, signals)
 }

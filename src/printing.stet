@@ -1,7 +1,10 @@
 // The loop that runs the three printers side by side, and puts their pieces in trays.
 import children { Children }
 import exec
+import sockets { SignalQueue }
 import system
+import tasks
+import unix { SignalKind }
 import ./job { Job }
 import ./ledger { Event, Placement }
 import ./pieces { Count, Envelope, envelope_for }
@@ -24,8 +27,15 @@ type Outgoing { envelope: Envelope, piece: Spooled, tray: Size, sides: List<u8> 
 
 type Floor { options: Options, spool: Spool, lanes: List<Lane>, processes: Children<Envelope> }
 
-// `printable` is in postal order, and each of its pieces fits in an empty tray.
-pub fn print_all(edit job: Job, spool: Spool, printable: [Spooled], options: Options) {
+// `printable` is in postal order, and each of its pieces fits in an empty tray. Returns the first
+// signal, if one came.
+pub fn print_all(
+  edit job: Job,
+  spool: Spool,
+  printable: [Spooled],
+  options: Options,
+  signals: SignalQueue,
+) -> SignalKind? {
   lanes = Envelope.all.map(envelope => {
     own = printable.filter(piece => envelope_for(piece.extent.sheets) == envelope)
     Lane { printer: Printer.new(own, options.window) }
@@ -34,11 +44,19 @@ pub fn print_all(edit job: Job, spool: Spool, printable: [Spooled], options: Opt
   // The window limits what's queued for a printer.
   var floor = Floor { options, spool, lanes, processes: Children.new(system.no_limit) }
   floor.start_printers()
+  var first_signal: SignalKind? = none
   while not floor.processes.is_empty() {
-    floor.processes.wait()
+    (_, signal) = tasks.race(() => floor.processes.wait(), () => signals.next())
+    if signal is not none {
+      if first_signal is none { floor.wind_down(edit job) } else { floor.stop_printers() }
+      first_signal = first_signal else signal
+    }
+
     while floor.processes.next() is some(news) { floor.handle(edit job, news) }
     floor.feed(edit job)
   }
+
+  first_signal
 }
 
 fn Floor.start_printers(edit self) {
@@ -54,6 +72,16 @@ fn Floor.start_printers(edit self) {
       panic("each envelope has one printer")
     }
   }
+}
+
+// Lets the printers finish what they have, so that stopping leaves nothing uncertain.
+fn Floor.wind_down(edit self, edit job: Job) {
+  Log.line("mailroom: waiting for the printers to finish what they have. Signal again to stop them")
+  for envelope in Envelope.all { @withhold_rest(edit job, envelope, "the run was stopped") }
+}
+
+fn Floor.stop_printers(edit self) {
+  for envelope in Envelope.all { @processes.stop(envelope) }
 }
 
 fn Floor.handle(edit self, edit job: Job, take news: children.Event<Envelope>) {
@@ -86,6 +114,10 @@ fn Floor.hear(edit self, edit job: Job, envelope: Envelope, take output: List<u8
 fn Floor.give_up(edit self, edit job: Job, envelope: Envelope, problem: Str) {
   reason = "the {envelope} printer {problem}"
   Log.line("mailroom: {system.unquoted_line(reason)}")
+  @withhold_rest(edit job, envelope, reason)
+}
+
+fn Floor.withhold_rest(edit self, edit job: Job, envelope: Envelope, reason: Str) {
   for piece in @lanes[Int(envelope)].printer.take_waiting() {
     job.withhold(piece.household, reason, piece.extent)
   }
