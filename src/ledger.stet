@@ -26,6 +26,10 @@ pub type Change =
   | sent(Placement)
   | sheets_reported(Size)
   | confirmed
+  | settled(Finding)
+
+// What a person says of an uncertain piece.
+pub type Finding = found | destroyed
 
 // The event can't follow the earlier ones.
 pub data Impossible {}
@@ -34,6 +38,8 @@ pub type Ledger {
   pub readonly households: List<Household>,
   pub readonly fates: List<Fate>,
   pub readonly trays: List<Tray> = [],
+  // Pieces that were sent and then destroyed, whose paper is no longer in any tray.
+  pub readonly destroyed: List<Extent> = [],
 }
   claim @fates.size == @households.size
 
@@ -62,7 +68,8 @@ fn next_fate(fate: Fate, change: Change) -> Fate? {
     (:withheld(_, _), :sent(placement)) => :uncertain(placement, 0)
     (:uncertain(placement, earlier), :sheets_reported(sheets))
       if earlier < sheets <= placement.extent.sheets => :uncertain(placement, sheets)
-    (:uncertain(placement, _), :confirmed) => :confirmed(placement)
+    (:uncertain(placement, _), :confirmed | :settled(:found)) => :confirmed(placement)
+    (:uncertain(placement, _), :settled(:destroyed)) => :withheld("destroyed", placement.extent)
     else => none
   }
 }
@@ -71,21 +78,26 @@ pub fn Ledger.apply(edit self, event: Event) {
   claim if fails { identical(self, old self) }
   claim @households == old @households
 
-  // Only a withheld household can be sent, and one that was sent never becomes withheld again.
+  // Only a withheld household can be sent, and it's withheld again only if a person says that its
+  // uncertain piece was destroyed.
   claim if succeeds and event is :changed(household, :sent(_)) {
     (old @fates)[household] is :withheld(_, _) and @fates[household] is :uncertain(_, _)
   }
 
   claim every household, was in old @fates {
-    if @fates[household] is :withheld(_, _) { was is :withheld(_, _) }
+    if @fates[household] is :withheld(_, _) and was is not :withheld(_, _) {
+      was is :uncertain(_, _) and event == :changed(household, :settled(:destroyed))
+    }
   }
 
-  // A household is confirmed only by its own confirmation, after it was sent, and then stays so.
+  // A household is confirmed only by its printer or a person, after it was sent, and then stays so.
   claim every household, was in old @fates {
     if was is :confirmed(_) {
       @fates[household] == was
     } else if @fates[household] is :confirmed(_) {
-      was is :uncertain(_, _) and event == :changed(household, :confirmed)
+      was is :uncertain(_, _)
+        and event is :changed(named, :confirmed | :settled(:found))
+        and named == household
     } else {
       true
     }
@@ -101,6 +113,11 @@ pub fn Ledger.apply(edit self, event: Event) {
         edit tray = @trays.get(placement.tray) else fail Impossible {}
         if not tray.accepts(slot) { fail Impossible {} }
         tray.add(slot)
+      }
+
+      if change is :settled(:destroyed) and fate.placement() is some(placement) {
+        @trays[placement.tray].take_out(household)
+        @destroyed.push(placement.extent)
       }
 
       @fates[household] = next

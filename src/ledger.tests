@@ -27,6 +27,8 @@ test "an event that can't follow the earlier ones is refused" {
     :changed(0, :withheld("too late", none)),
     :changed(0, :sheets_reported(3)),
     :changed(1, :confirmed),
+    :changed(1, :settled(:found)),
+    :changed(1, :settled(:destroyed)),
     :changed(1, :sent(Placement { ..two_sheets, tray: 1 })),
   )
   expect after([sent(0), event]) fails Impossible {}

@@ -9,6 +9,7 @@ import ./demo/printer as demo_printer
 import ./demo/renderer as demo_renderer
 import ./households
 import ./job { Job }
+import ./ledger { Finding }
 import ./print_run
 import ./reports
 
@@ -17,7 +18,9 @@ data Mailroom { command: Command }
 
 type Command =
   | new(job: cli.File, customers: cli.FileOrDash)  // start a job from a file of customers
-  | print(job: cli.File, print_run.Options)  // render and print every withheld household
+  | print(job: cli.File, print_run.Options)        // render and print every withheld household
+  // say what became of an uncertain piece
+  | settle(job: cli.File, household: Text, finding: Finding)
   | report(job: cli.File)  // write the job's lists and tickets again, as after a crash
   | demo_customers(demo_customers.Options)  // print a file of made-up customers
   | demo_renderer(demo_renderer.Options)  // act as a renderer of made-up statements
@@ -25,13 +28,13 @@ type Command =
 
 Mailroom is cli.Cli { command as "COMMAND" }
 
-fn new_job(folder: Path, customer_file: Path?) {
+fn start_job(folder: Path, customer_file: Path?) {
   contents = io.reader_or_stdin(customer_file).read_all()
   text = contents.utf8() else fail error.other("the customer file isn't UTF-8")
   job.create(folder, households.group(households.parse_customers(text)))
 }
 
-fn print(folder: Path, options: print_run.Options) -> u8 {
+fn print_job(folder: Path, options: print_run.Options) -> u8 {
   var job = Job.open(folder)
   signal = print_run.run(edit job, options)
   exit_code = report(job)
@@ -39,6 +42,20 @@ fn print(folder: Path, options: print_run.Options) -> u8 {
   // Shells expect a program to end by the signal that it received.
   if signal is some(kind) { Signals.exit_with_signal(kind) }
   exit_code
+}
+
+fn settle(folder: Path, id: Str, finding: Finding) -> u8 {
+  var job = Job.open(folder)
+  household = job.ledger.households.find_where(candidate => candidate.id == id)
+    else fail error.other("the job has no household {id}")
+  if job.ledger.fates[household] is not :uncertain(_, _) {
+    fail error.other("household {id} isn't uncertain")
+  }
+
+  job.remove_reports()
+  job.record(:changed(household, :settled(finding)))
+  job.seal()
+  report(job)
 }
 
 // Returns the exit code, which is 0 only if every household is confirmed.
@@ -52,8 +69,9 @@ fn report(job: Job) -> u8 {
 
 fn run(command: Command) -> u8 {
   match command {
-    :new(folder, customers) => new_job(folder.path(), customers.path())
-    :print(folder, options) => return print(folder.path(), options)
+    :new(folder, customers) => start_job(folder.path(), customers.path())
+    :print(folder, options) => return print_job(folder.path(), options)
+    :settle(folder, household, finding) => return settle(folder.path(), household, finding)
     :report(folder) => return report(Job.open(folder.path()))
     :demo_customers(options) => demo_customers.print(options)
     :demo_renderer(options) => return demo_renderer.render(options)

@@ -1,5 +1,6 @@
 // These tests run the real main on a simulated machine.
 import server/scenarios { CommandResult, read_file, run_command }
+import ./fakes { new_job, paper, print, scene, statuses }
 import ./helpers { header }
 
 test "made-up customers are valid, and a seed repeats them" with scenarios {
@@ -36,5 +37,32 @@ test "a bad customer file starts no job" with scenarios {
     expect run_command("new job -", input: [0xff]) == refusal("the customer file isn't UTF-8")
     expect run_command("new job -", input: "").exit_code == 2
     expect run_command("report job") == refusal("there's no job in job")
+  })
+}
+
+test "an uncertain piece that's found is confirmed" with scenarios {
+  scene(() => {
+    new_job(["2", "2"])
+    _ = print(letter: "jam:2")
+    expect run_command("settle job H1 destroyed") == refusal("household H1 isn't uncertain")
+    expect run_command("settle job H9 found") == refusal("the job has no household H9")
+    expect run_command("settle job H2 found").exit_code == 0
+    expect read_file("job/tickets.txt")?.contains("2 of 500 sheets\nREADY TO MAIL") == true
+    expect print().exit_code == 0 and paper("letter") == ["H1", "H2"]
+  })
+}
+
+test "an uncertain piece that's destroyed leaves its tray, and is printed again" with scenarios {
+  scene(() => {
+    new_job(["2", "5"])
+    _ = print(letter: "jam:2")
+    expect run_command("settle job H2 destroyed").exit_code == 1
+    expect statuses() == "confirmed withheld"
+    expect read_file("job/tickets.txt")?.contains("H2") == false
+
+    result = print()
+    expect result.exit_code == 0 and paper("letter") == ["H1", "H2", "H2"]
+    expect result.stdout.ends_with("Destroyed besides: 1 piece, of 5 pages.\n")
+    expect run_command("settle job H2 destroyed") == refusal("household H2 isn't uncertain")
   })
 }

@@ -96,10 +96,17 @@ fn ticket(ledger: Ledger, at: Size, tray: Tray) -> Text {
 pub fn summary(ledger: Ledger) -> Text {
   var text = "           households      pages     sheets\n"
   for status in Status.all {
-    text.add(totals(status.name, ledger.fates.filter(fate => status_of(fate) == status)))
+    fates = ledger.fates.filter(fate => status_of(fate) == status)
+    text.add(totals(status.name, fates))
   }
 
   text.add(totals("total", ledger.fates))
+  if not ledger.destroyed.is_empty() {
+    count = ledger.destroyed.size.with_noun("piece", "pieces")
+    pages = ledger.destroyed.sum(extent => extent.pages).with_noun("page", "pages")
+    text.add("Destroyed besides: {count}, of {pages}.\n")
+  }
+
   for at, fate in ledger.fates {
     if fate is :uncertain(placement, _) {
       text.add(
