@@ -1,5 +1,5 @@
-import server/scenarios { read_file, run_command, start_command, wait }
-import ./fakes { new_job, notes, paper, print, print_command, scene, statuses }
+import server/scenarios { power_loss, read_file, run_command, start_command, wait }
+import ./fakes { new_job, notes, paper, print, print_command, rows, scene, statuses }
 
 test "a signal during rendering prints nothing" with scenarios {
   scene(() => {
@@ -52,5 +52,62 @@ test "a kill leaves no stale reprint list, and report writes a true one" with sc
     expect run_command("report job").exit_code == 1
     expect statuses() == "confirmed uncertain withheld"
     expect notes()[1] == "the printer reported 3 of 6 sheets"
+  })
+}
+
+// Holds the reports against the paper, for a job of one-member households.
+fn check_against_paper() {
+  expect run_command("report job").exit_code is 0 | 1
+  printed = paper("letter") + paper("flat")
+  expect rows().map(row => row.household) == ["H1", "H2", "H3"]
+  for row in rows() {
+    copies = printed.count(id => id == row.household)
+    match row.status {
+      "confirmed" => { expect copies == 1 }
+      "withheld" => { expect copies == 0 }
+      else => { expect row.status == "uncertain" and copies <= 1 }
+    }
+  }
+}
+
+test "whatever fails, the lists are true and nothing is printed twice" with scenarios {
+  set_time_limit(120s)
+  scene(() => {
+    new_job(["2", "13", "1"])
+    _ = simulate(() => print())
+    check_against_paper()
+
+    power_loss()
+    check_against_paper()
+    _ = print()
+    check_against_paper()
+    expect rows("reprint.csv").is_empty()
+  })
+}
+
+test "two runs at once print each piece once" with scenarios {
+  set_time_limit(120s)
+  scene(() => {
+    new_job(["2", "13", "1"])
+    results = simulate(only: [], () => tasks.map_index(2, _ => print()))
+    for result in results {
+      expect result.exit_code == 0 or result.stderr == "mailroom: another command is using job\n"
+    }
+
+    check_against_paper()
+    expect statuses() == "confirmed confirmed confirmed"
+  })
+}
+
+test "whatever fails, a piece is settled or is still uncertain" with scenarios {
+  set_time_limit(120s)
+  scene(() => {
+    new_job(["2", "2"])
+    _ = print(letter: "jam:2")
+    result = simulate(() => run_command("settle job H2 destroyed"))
+    power_loss()
+    expect run_command("report job").exit_code == 1
+    expect statuses() == "confirmed withheld"
+      or (statuses() == "confirmed uncertain" and result.stdout.is_empty())
   })
 }
