@@ -42,7 +42,6 @@ pub fn run(edit job: Job, options: Options) -> SignalKind? {
   })
 
   job.seal()
-  spool.remove()
   signal
 }
 

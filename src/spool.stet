@@ -41,6 +41,4 @@ pub fn Spool.get(self, spooled: Spooled) -> List<u8> {
   sides
 }
 
-pub fn Spool.remove(self) { io.remove_tree(@folder) }
-
 fn Spool.path(self, household: Size) -> Path { "{@folder}/{household}" }
