@@ -19,7 +19,7 @@ data Mailroom { command: Command }
 type Command =
   | new(job: cli.File, customers: cli.FileOrDash)  // start a job from a file of customers
   | print(job: cli.File, print_run.Options)        // render and print every withheld household
-  // say what became of an uncertain piece
+  // say that an uncertain piece was `found` or `destroyed`
   | settle(job: cli.File, household: Text, finding: Finding)
   | report(job: cli.File)  // write the job's lists and tickets again, as after a crash
   | demo_customers(demo_customers.Options)  // print a file of made-up customers

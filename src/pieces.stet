@@ -5,7 +5,7 @@ import ./households { Household, Id }
 // This ends each page that a renderer writes, and each side that a printer gets.
 pub const form_feed: u8 = 0x0c
 
-pub type Count = Size where it >= 1
+pub type Count = Int where it >= 1
 
 // How large a piece is. `pages` leaves out the blank backs of sheets.
 pub data Extent { pages: Count, sheets: Count }
