@@ -60,7 +60,7 @@ pub fn Job.path(self, entry: Entry) -> Path { path_in(@folder, entry) }
 
 // The event isn't durable until `commit`.
 pub fn Job.record(edit self, event: Event) {
-  claim not @unsaved.is_empty()
+  claim @unsaved == old @unsaved + [event]
 
   @ledger.apply(event) catch _ { panic("the ledger refused {event}") }
   @unsaved.push(event)

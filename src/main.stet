@@ -1,4 +1,5 @@
 // The command line. README.md describes each command.
+import children
 import cli
 import error
 import io
@@ -11,7 +12,11 @@ import ./households
 import ./job { Job }
 import ./ledger { Finding }
 import ./print_run
+import ./printing
 import ./reports
+
+// Nothing reaches a printer except through the function that needs the journal to be synced.
+claim never uses children.Children.send except [printing.Floor.send]
 
 // Renders bank statements, and prints them into mail trays.
 data Mailroom { command: Command }

@@ -1,5 +1,5 @@
-import server/scenarios { read_file }
-import ./fakes { new_job, notes, paper, print, rows, scene, statuses }
+import server/scenarios { read_file, start_command, wait, write_file }
+import ./fakes { new_job, notes, paper, print, print_command, rows, scene, statuses }
 
 test "each piece goes whole to its printer, in postal order, and fills trays" with scenarios {
   scene(() => {
@@ -57,5 +57,47 @@ test "a slow printer isn't stopped while it makes progress" with scenarios {
   scene(() => {
     new_job(["12", "12"])
     expect print(options: "--printer-timeout 2s").exit_code == 0
+  })
+}
+
+test "a piece that's changed in the spool is withheld, and the rest go on" with scenarios {
+  scene(() => {
+    new_job(["12", "2", "2"])
+    run = start_command(print_command())
+    wait(3s)
+    write_file("job/spool/1", read_file("job/spool/2") else panic("it's been rendered"))
+    expect run.wait_for_exit(1m) == 1
+    expect statuses() == "confirmed withheld confirmed" and paper("letter") == ["H1", "H3"]
+  })
+}
+
+type Pages = Int where 1 <= it <= 12
+type Month = List<Pages> where it.size <= 8
+type SmallTray = Int where 1 <= it <= 12
+type Jam = Int where 1 <= it <= 9
+
+test "matches a simple model of one printer" (month: Month, limit: SmallTray, jam: Jam)
+    with scenarios {
+  set_time_limit(120s)
+  var expected = List<(Text, Int?)>(), sent = 0, tray = 0, room = 0
+  for pages in month {
+    sheets = pages.ceil_div(2)
+    if sheets > limit or sent == jam {
+      expected.push(("withheld", none))
+      continue
+    }
+
+    if sheets > room { (tray, room) = (tray + 1, limit) }
+    room -= sheets
+    sent += 1
+    expected.push((if sent == jam { "uncertain" } else { "confirmed" }, tray))
+  }
+
+  names = month.map(pages => "{pages}")
+  scene(() => {
+    new_job(names.map(name => name[..]))
+    _ = print(letter: "jam:{jam}", options: "--tray-sheets {limit}")
+    expect rows().map(row => (row.status, row.tray)) == expected
+    expect paper("letter").size == sent
   })
 }
