@@ -15,3 +15,19 @@ SPEC.md is a brief, so these were decided without the owner.
 4. Every household is listed exactly once, as confirmed, withheld or uncertain, and confirmed only on the word of its printer or of a person.
 5. A piece that may be on paper is never printed again unless a person says it was destroyed, even after a kill or a power cut.
 6. Each piece goes to the printer for its envelope, and each tray is in postal order.
+
+## Other rules
+- The whole customer file is refused if a cell is bad, an account is listed twice, or a household has two addresses.
+- Ids are letters, digits and dashes, and a ZIP code looks like 02134 or 02134-1001. Ids and addresses are compared byte for byte.
+- A job's customers can't be changed, and `new` refuses a folder that has any of a job's files. Two jobs know nothing of each other.
+- A household's statements are in the order of the customer file, and each begins on a new sheet.
+- A piece is never split, so one that's too thick for an empty tray is withheld.
+- A piece that doesn't fit starts the next tray, and so does each run. Trays are numbered across all three printers, as they're started.
+- Printing begins once all rendering has ended. A signal before then discards the renderings.
+- A printer that stops isn't started again in that run. What it had confirmed stays confirmed, whatever its exit code.
+- A piece is uncertain even if its printer reported every sheet, or never read it.
+- The page totals leave out households that have no whole rendering.
+- The reports are removed while a job changes, so that a crash can't leave stale ones.
+- Rendered statements wait in JOB/spool, which only the user can read, until the job's next report.
+- A second command on a busy job exits with 2 at once.
+- A journal's last line is dropped if it's damaged, as a crash may leave it. Damage before that makes every command refuse the job.
