@@ -3,7 +3,7 @@ import csv
 import io
 import json
 import tasks
-import server/scenarios { CommandResult, read_file, run_command }
+import server/scenarios { CommandResult, read_file, read_file_bytes, run_command, write_file }
 import ./helpers { header }
 import ./households { Customer }
 import ./main
@@ -118,3 +118,11 @@ pub fn rows(file: Str = "households.csv") -> List<Row> {
 pub fn notes() -> List<Text> { rows().map(row => row.note) }
 
 pub fn statuses() -> Text { rows().map(row => row.status).join(" ") }
+
+// Changes one byte of a line of the journal, counting back from 1 for its last line.
+pub fn damage_journal(from_end: Int) {
+  var saved = read_file_bytes("job/journal") else panic("there's no journal")
+  ends = List.filled_by(saved.size, at => at).filter(at => saved[at] == '\n')
+  saved[ends[ends.size - from_end] - 1] ^= 1
+  write_file("job/journal", saved)
+}

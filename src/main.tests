@@ -1,6 +1,6 @@
 // These tests run the real main on a simulated machine.
 import server/scenarios { CommandResult, read_file, run_command }
-import ./fakes { new_job, paper, print, scene, statuses }
+import ./fakes { damage_journal, new_job, paper, print, scene, statuses }
 import ./helpers { header }
 
 test "made-up customers are valid, and a seed repeats them" with scenarios {
@@ -64,5 +64,20 @@ test "an uncertain piece that's destroyed leaves its tray, and is printed again"
     expect result.exit_code == 0 and paper("letter") == ["H1", "H2", "H2"]
     expect result.stdout.ends_with("Destroyed besides: 1 piece, of 5 pages.\n")
     expect run_command("settle job H2 destroyed") == refusal("household H2 isn't uncertain")
+  })
+}
+
+test "damage to the last line loses nothing of a command that ended" with scenarios {
+  is_settled = each(false, true)
+  scene(() => {
+    new_job(["2", "2"])
+    _ = print(letter: "hang:2")
+    if is_settled { _ = run_command("settle job H2 found") }
+    listed = read_file("job/households.csv")
+
+    damage_journal(from_end: 1)
+    _ = run_command("report job")
+    expect read_file("job/households.csv") == listed
+    expect statuses() == if is_settled { "confirmed confirmed" } else { "confirmed uncertain" }
   })
 }

@@ -112,3 +112,17 @@ test "whatever fails, a piece is settled or is still uncertain" with scenarios {
       or (statuses() == "confirmed uncertain" and result.stdout.is_empty())
   })
 }
+
+test "whatever fails, settling leaves no stale report" with scenarios {
+  set_time_limit(120s)
+  reports = ["job/households.csv", "job/reprint.csv", "job/tickets.txt"]
+  scene(() => {
+    new_job(["2", "2"])
+    _ = print(letter: "jam:2")
+    _ = simulate(() => run_command("settle job H2 destroyed"))
+    left = reports.map(path => read_file(path))
+
+    expect run_command("report job").exit_code == 1
+    for at, path in reports { expect left[at] is none or left[at] == read_file(path) }
+  })
+}

@@ -1,3 +1,4 @@
+import file_details
 import system { FakeDisk }
 import ./helpers { piece_of }
 
@@ -12,4 +13,10 @@ test "a piece's file can't stand in for another's" {
   io.rename("spool/0", "spool/1")
   expect spool.get(first) fails io.Error { reason: :missing, .. }
   expect spool.get(second) fails error.Error { .. }
+}
+
+test "only the user can read the spool, even if an open one was left" {
+  if each(false, true) { file_details.make_folder("spool", 0o777) }
+  _ = Spool.create("spool")
+  expect file_details.metadata("spool", follow: false)?.mode == 0o700
 }

@@ -1,0 +1,25 @@
+import system { FakeDisk }
+import ./helpers { households_of }
+import ./ledger { Placement }
+
+with Fs, Disk, FileInfo, FileControl = FakeDisk.new()
+
+const placement = Placement { tray: 0, extent: Extent { pages: 1, sheets: 1 } }
+const sending: List<Event> = [:tray_started(:letter, 5), :changed(0, :sent(placement))]
+
+fn new_job() { create("job", households_of("A1,Ann,H1,1 Elm St,10000")) }
+
+// Leaves the journal as a run does that's killed between writing a record and syncing it.
+fn kill_before_sync(events: List<Event>) {
+  io.open_to_write("job/journal").add(journal.encode(Record { number: 1, events }))
+  Disk.kill_process()
+}
+
+test "what a command has read from the journal survives a power cut" {
+  new_job()
+  kill_before_sync(sending)
+  expect Job.open("job").ledger.fates == [:uncertain(placement, 0)]
+
+  Disk.restart(each(0..10))
+  expect Job.open("job").ledger.fates == [:uncertain(placement, 0)]
+}
