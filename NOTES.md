@@ -30,4 +30,5 @@ SPEC.md is a brief, so these were decided without the owner.
 - The reports are removed while a job changes, so that a crash can't leave stale ones.
 - Rendered statements wait in JOB/spool, which only the user can read, until the job's next report.
 - A second command on a busy job exits with 2 at once.
-- A journal's last line is dropped if it's damaged, as a crash may leave it. Damage before that makes every command refuse the job.
+- A journal's last line is dropped, with a warning, if it's damaged, as a crash may leave it. Damage before that makes every command refuse the job.
+- The journal ends with an empty record before any report is written, so nothing that was reported is lost with its last line. After a crash, the next command adds that record, even `report`.

@@ -48,12 +48,19 @@ pub fn Job.open(folder: Path) -> Job {
     fail error.other("another command is using {folder.display()}")
   }
 
-  journal.Contents { ledger, records, size } = journal.replay(log.file.read_all())
+  journal.Contents { ledger, records, size, is_sealed } = journal.replay(log.file.read_all())
+  if size < log.size {
+    Log.line("mailroom: dropped line {records + 1} of the journal, which was torn or damaged")
+  }
 
   // A run that was killed may have left a torn record, or a whole one that isn't synced.
   log.cut_to(size)
   log.sync()
-  Job { ledger, folder, log, records }
+
+  // Nor did it seal the journal, and people are about to act on its last record.
+  var job = Job { ledger, folder, log, records }
+  if not is_sealed { job.seal() }
+  job
 }
 
 pub fn Job.path(self, entry: Entry) -> Path { path_in(@folder, entry) }

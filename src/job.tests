@@ -23,3 +23,24 @@ test "what a command has read from the journal survives a power cut" {
   Disk.restart(each(0..10))
   expect Job.open("job").ledger.fates == [:uncertain(placement, 0)]
 }
+
+test "a power cut while a killed run's journal is being closed doesn't damage it" {
+  new_job()
+
+  // This record spans several of the disk's blocks, which can be lost one by one.
+  kill_before_sync([:changed(0, :withheld("long ".repeat(300), none))])
+  Disk.power_loss_after = each(0..6)
+  _ = Job.open("job").ledger catch _ { Ledger.new([]) }
+
+  Disk.restart(each(0..20))
+  expect Job.open("job").ledger.reprint_list() == [0]
+}
+
+test "opening a job that's closed leaves its journal as it is" {
+  new_job()
+  kill_before_sync(sending)
+  _ = Job.open("job")
+  closed = io.read("job/journal")
+  _ = Job.open("job")
+  expect io.read("job/journal") == closed
+}

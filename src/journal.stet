@@ -16,8 +16,8 @@ Record is Json {
 // JSON never has this byte, so a record can be found even if the newline before it is damaged.
 const record_start: u8 = 0x1e
 
-// `size` is where the last whole record ends.
-pub data Contents { ledger: Ledger, records: Size, size: Size }
+// `size` is where the last whole record ends. `is_sealed` says that this record has no events.
+pub data Contents { ledger: Ledger, records: Size, size: Size, is_sealed: Bool }
 
 pub data Damaged { line: Size }
 
@@ -51,6 +51,7 @@ fn has_whole_record(bytes: [u8]) -> Bool {
 pub fn replay(saved: [u8]) -> Contents {
   (first, first_size) = read_record(saved, 0) else fail Damaged { line: 1 }
   var ledger = Ledger.new(first.households), records: Size = 1, size = first_size
+  var is_sealed = true
   while read_record(saved[size..], records) is some((record, record_size)) {
     for event in record.events {
       ledger.apply(event) catch _ { fail Damaged { line: records + 1 } }
@@ -58,12 +59,13 @@ pub fn replay(saved: [u8]) -> Contents {
 
     records += 1
     size += record_size
+    is_sealed = record.events.is_empty()
   }
 
   // A last record that lacks only its newline is torn too.
   rest = saved[size..]
   if has_whole_record(rest[..rest.find_last('\n') else 0]) { fail Damaged { line: records + 1 } }
-  Contents { ledger, records, size }
+  Contents { ledger, records, size, is_sealed }
 }
 
 // Returns the record that `bytes` begins with, and its size, if it's whole and has this number.
