@@ -40,6 +40,13 @@ fn body_of(line: [u8]) -> [u8]? {
   if sum == checksum(body).bytes { body } else { none }
 }
 
+// A crash leaves part of one record, or all of it but its newline. It never leaves the start of a
+// second one.
+fn may_be_torn(rest: [u8]) -> Bool {
+  not rest.contains(['\n', record_start])
+    and not has_whole_record(rest[..rest.find_last('\n') else 0])
+}
+
 fn has_whole_record(bytes: [u8]) -> Bool {
   bytes.split('\n').any(line => {
     line.find_last(record_start) is some(start) and body_of(line[start..]) is not none
@@ -62,9 +69,7 @@ pub fn replay(saved: [u8]) -> Contents {
     is_sealed = record.events.is_empty()
   }
 
-  // A last record that lacks only its newline is torn too.
-  rest = saved[size..]
-  if has_whole_record(rest[..rest.find_last('\n') else 0]) { fail Damaged { line: records + 1 } }
+  if not may_be_torn(saved[size..]) { fail Damaged { line: records + 1 } }
   Contents { ledger, records, size, is_sealed }
 }
 

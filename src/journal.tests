@@ -37,6 +37,14 @@ test "no damaged byte puts a piece that was sent back on the reprint list" {
   }
 }
 
+test "a damaged line isn't dropped along with a last line that's torn or damaged" {
+  all = lines()
+  var sent = copy all[1].bytes, last = copy all[2].bytes
+  sent[each(0..sent.size - 1)] ^= 1
+  last[last.size - 2] ^= 1
+  expect replay(concat([all[0], sent, last[..each(1, 5, last.size)]])) fails Damaged { line: 2 }
+}
+
 test "a missing, repeated or impossible record is damage" {
   all = lines()
   expect replay("") fails Damaged { line: 1 }
