@@ -69,21 +69,121 @@ fn Household.add(edit self, customer: Customer) {
   @members.push(customer)
 }
 
-// Returns the households in postal order, each with its members in the order they were given.
+// No two households have the same id, and they go by ZIP code, then address, then id.
+pub spec fn is_mailing_list(households: [Household]) -> Bool {
+  every later in 0..households.size {
+    every earlier in 0..later {
+      households[earlier].id != households[later].id
+        and is_mailed_before(households[earlier], households[later])
+    }
+  }
+}
+
+spec fn is_mailed_before(a: Household, b: Household) -> Bool {
+  if a.zip != b.zip { return a.zip < b.zip }
+  if a.address != b.address { a.address < b.address } else { a.id < b.id }
+}
+
+// No account is listed twice, and no household has two addresses.
+spec fn is_consistent(customers: [Customer]) -> Bool {
+  every later in 0..customers.size {
+    every earlier in 0..later { can_both_be(customers[earlier], customers[later]) }
+  }
+}
+
+spec fn can_both_be(a: Customer, b: Customer) -> Bool {
+  a.account != b.account
+    and (a.household != b.household or (a.address == b.address and a.zip == b.zip))
+}
+
 pub fn group(customers: [Customer]) -> List<Household> {
+  claim succeeds == is_consistent(customers)
+  claim if succeeds { is_mailing_list(result) }
+
+  // A household's members are all the customers who name it, in the order they were given.
+  claim if succeeds {
+    every household in result { household.members == members_of(customers, household.id) }
+  }
+
+  // Nobody is left out, or gets their statement in two envelopes.
+  claim if succeeds {
+    every customer in customers {
+      result.count(household => household.members.has(customer)) == 1
+    }
+  }
+
+  by_id = households_by_id(customers)
+  var households = by_id.values()
+  prove every customer in customers {
+    any household in households { household.id == customer.household }
+  }
+
+  households.sort_by(household => (household.zip[..], household.address[..], household.id[..]))
+  prove every customer in customers {
+    households.count(household => household.members.has(customer)) == 1
+  } by {
+    prove every household in households {
+      household.members.has(customer) == (household.id == customer.household)
+    }
+
+    in_one_household(households, customer)
+  }
+
+  households
+}
+
+// Every member names its household, so households with different ids share none.
+proof fn in_one_household(households: [Household], customer: Customer) {
+  require every later in 0..households.size {
+    every earlier in 0..later { households[earlier].id != households[later].id }
+  }
+
+  claim households.count(household => household.members.has(customer))
+    == if any household in households { household.members.has(customer) } { 1 } else { 0 }
+}
+
+fn households_by_id(customers: [Customer]) -> Map<Id, Household> {
+  claim succeeds == is_consistent(customers)
+  claim if succeeds { is_grouping(result, customers) }
+
   var accounts = Set<Id>(), by_id = Map<Id, Household>()
-  for customer in customers {
+  for at, customer in customers {
+    invariant every earlier in customers[..at] { accounts.has(earlier.account) }
+    invariant every account in accounts {
+      any earlier in customers[..at] { earlier.account == account }
+    }
+
+    invariant every earlier in customers[..at] {
+      by_id.get(earlier.household) is some(home)
+        and home.address == earlier.address
+        and home.zip == earlier.zip
+    }
+
+    invariant every id, household in by_id {
+      household.id == id and household.members == members_of(customers[..at], id)
+    }
+
     if not accounts.add(customer.account) { fail Conflict.repeated_account(customer.account) }
     if edit by_id.get(customer.household) is some(household) {
+      prove customers[..at].has(household.members[0])
       household.add(customer)
     } else {
+      prove members_of(customers[..at], customer.household) == []
       by_id[customer.household] = Household.of(customer)
     }
   }
 
-  var households = by_id.values()
-  households.sort_by(household => (household.zip[..], household.address[..], household.id[..]))
-  households
+  by_id
+}
+
+spec fn is_grouping(by_id: Map<Id, Household>, customers: [Customer]) -> Bool {
+  (every customer in customers { by_id.has(customer.household) }) and every id, household in by_id {
+    household.id == id and household.members == members_of(customers, id)
+  }
+}
+
+spec fn members_of(customers: [Customer], id: Id) -> [Customer] {
+  customers.filter(customer => customer.household == id)
 }
 
 pub fn parse_customers(text: Str) -> List<Customer> { csv.decode<Customer>(text, ',') }

@@ -1,7 +1,7 @@
 // A job is one month's mail. It lives in a folder, which one command at a time may use.
 import error
 import io
-import ./households { Household }
+import ./households { Household, is_mailing_list }
 import ./journal { Record }
 import ./ledger { Event, Ledger }
 import ./pieces { Extent }
@@ -28,6 +28,9 @@ pub type Job {
 fn path_in(folder: Path, entry: Entry) -> Path { "{folder}/{entry.file_name}" }
 
 pub fn create(folder: Path, take households: List<Household>) {
+  // A position in this list stands for a household from here on, and orders the trays.
+  proved require is_mailing_list(households)
+
   io.make_private_folders(folder)
   for entry in Entry.all {
     if io.exists(path_in(folder, entry)) {
