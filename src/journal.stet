@@ -1,5 +1,6 @@
 // The journal's format. Each record is a line, which is synced before the next is written. So a
 // crash can tear only the last one, and nothing was done on the strength of that.
+import codec
 import crc
 import json { Json }
 import ./households { Household }
@@ -27,15 +28,50 @@ Damaged is Shown {
   }
 }
 
+spec fn checksum_of(body: [u8]) -> [u8] {
+  claim result.size == 8 and not result.has(' ') and not result.has('\n')
+  proof codec.hex_digits_match_bytes(big_endian_bytes(crc.crc32_of(0, body), 4))
+
+  codec.hex_of(big_endian_bytes(crc.crc32_of(0, body), 4))
+}
+
+// A line is the start byte, eight digits of checksum, a space and then its body.
+spec fn has_body(line: [u8], body: [u8]) -> Bool {
+  line == [record_start] + checksum_of(body) + " " + body
+}
+
+// `line` leaves out the newline.
+spec fn is_line_of(line: [u8], record: Record) -> Bool {
+  opaque
+  line.size >= 10
+    and has_body(line, line[10..])
+    and is_utf8(line[10..])
+    and json.means(line[10..], record)
+}
+
+// The first line of `bytes` is whole, and holds this record.
+spec fn begins_with(bytes: [u8], record: Record) -> Bool {
+  bytes.find('\n') is some(end) and is_line_of(bytes[..end], record)
+}
+
 pub fn encode(record: Record) -> Text {
+  claim begins_with(result, record) and result.bytes.find('\n') == result.size - 1
+
   body = json.encode(record)
   "{Char(record_start)}{checksum(body)} {body}\n"
 }
 
-fn checksum(body: [u8]) -> Text { crc.crc32(0, body).hex(8) }
+fn checksum(body: [u8]) -> Text {
+  claim result == checksum_of(body)
+
+  codec.hex(crc.crc32(0, body).be_bytes())
+}
 
 // Returns the JSON of a line whose checksum is right.
 fn body_of(line: [u8]) -> [u8]? {
+  claim (result is not none) == (line.size >= 10 and has_body(line, line[10..]))
+  claim if result is some(body) { body == line[10..] }
+
   (sum, some(body)) = (try line.strip_prefix([record_start])).cut(' ') else return none
   if sum == checksum(body).bytes { body } else { none }
 }
@@ -75,6 +111,16 @@ pub fn replay(saved: [u8]) -> Contents {
 
 // Returns the record that `bytes` begins with, and its size, if it's whole and has this number.
 fn read_record(bytes: [u8], number: Size) -> (Record, Size)? {
+  claim if result is some((record, size)) {
+    begins_with(bytes, record) and record.number == number and bytes.find('\n') == size - 1
+  }
+
+  claim every record: Record {
+    if begins_with(bytes, record) and record.number == number {
+      result is some((found, _)) and found == record
+    }
+  }
+
   end = try bytes.find('\n')
   body = try body_of(bytes[..end])
   record = try json.try_decode<Record>(try body.utf8())

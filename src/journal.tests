@@ -13,6 +13,11 @@ fn lines() -> List<Text> {
   ].map(record => encode(record))
 }
 
+test "a record is written as earlier versions wrote it" {
+  expect encode(Record { number: 2 }) == "\u{1e}e908fc39 \{\"number\":2}\n"
+  expect checksum("") == "00000000"
+}
+
 test "a torn last record is left out" {
   all = lines()
   torn = all[1].bytes[..each(0..all[1].size)]
