@@ -51,7 +51,8 @@ pub fn Job.open(folder: Path) -> Job {
     fail error.other("another command is using {folder.display()}")
   }
 
-  journal.Contents { ledger, records, size, is_sealed } = journal.replay(log.file.read_all())
+  journal.Contents { ledger, records, size, is_sealed, history: _ } =
+    journal.replay(log.file.read_all())
   if size < log.size {
     Log.line("mailroom: dropped line {records + 1} of the journal, which was torn or damaged")
   }

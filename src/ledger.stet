@@ -125,6 +125,19 @@ pub fn Ledger.apply(edit self, event: Event) {
   }
 }
 
+// The ledger that these events lead to, or none if one of them is refused.
+pub spec fn Ledger.after(self, events: [Event]) -> Ledger? {
+  last = events.last() else return self
+  applied(try @after(events[..events.size - 1]), last)
+}
+
+// `apply`, in the form that a claim can call.
+pub fn applied(ledger: Ledger, event: Event) -> Ledger? {
+  var next = copy ledger
+  next.apply(event) catch _ { return none }
+  next
+}
+
 // The households of which nothing is on paper, in postal order.
 pub fn Ledger.reprint_list(self) -> List<Size> {
   claim result == range_list(0, @fates.size).filter(at => @fates[at] is :withheld(_, _))
