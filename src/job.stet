@@ -23,6 +23,37 @@ pub type Job {
   folder: Path,
   log: io.Appender,
   records: Size,
+  // A write to the journal has failed, so it's unknown what the file ends with.
+  has_failed: Bool = false,
+  found: ProofOnly<List<u8>>,
+  history: ProofOnly<List<Record>>,
+}
+  // The journal is synced, and holds exactly the records in `history`.
+  claim @has_failed
+    or (@log.synced_size == @log.size
+      and @records == @history.size
+      and journal.end_of(@log.contents(@found), @history) == @log.contents(@found).size)
+
+  // The ledger is what those records and the unsaved events lead to.
+  claim journal.ledger_of(@history) is some(saved) and saved.after(@unsaved) == @ledger
+
+// What the journal's file holds, if nobody else has written to it since the job was opened.
+pub spec fn Job.journal_bytes(self) -> [u8] { @log.contents(@found) }
+
+// All that's in the ledger is on the disk.
+pub spec fn Job.is_saved(self) -> Bool { not @has_failed and @unsaved.is_empty() }
+
+// It's saved, and would still be if the journal lost its last line.
+pub spec fn Job.is_sealed(self) -> Bool { @is_saved() and journal.ends_sealed(@history) }
+
+// The next command finds the ledger that this one saved, even if a crash then tears a record.
+// Nothing calls this. It's here for its claim.
+pub fn ledger_after_restart(job: Job, file: [u8], torn: [u8]) -> Ledger {
+  proved require job.is_saved(), file == job.journal_bytes() + torn, not torn.has('\n')
+  claim succeeds and result == job.ledger
+
+  proof journal.later_bytes_are_ignored(job.journal_bytes(), torn, job.history)
+  journal.replay(file).ledger
 }
 
 fn path_in(folder: Path, entry: Entry) -> Path { "{folder}/{entry.file_name}" }
@@ -30,6 +61,12 @@ fn path_in(folder: Path, entry: Entry) -> Path { "{folder}/{entry.file_name}" }
 pub fn create(folder: Path, take households: List<Household>) {
   // A position in this list stands for a household from here on, and orders the trays.
   proved require is_mailing_list(households)
+  claim if succeeds {
+    any io.save_new(path, saved, _) returned _ {
+      path == path_in(folder, :journal)
+        and journal.has_just(saved, [Record { number: 0, households: old households }])
+    }
+  }
 
   io.make_private_folders(folder)
   for entry in Entry.all {
@@ -43,7 +80,14 @@ pub fn create(folder: Path, take households: List<Household>) {
 
 // The journal stays locked until the Job is dropped, or the process ends in any way.
 pub fn Job.open(folder: Path) -> Job {
-  claim if succeeds { result.unsaved.is_empty() }
+  claim if succeeds { result.is_sealed() }
+  claim if succeeds {
+    any io.File.read_all(_, _) returned saved {
+      any journal.replay(replayed) returned contents {
+        replayed == saved and contents.ledger == result.ledger
+      }
+    }
+  }
 
   path = path_in(folder, :journal)
   if not io.exists(path) { fail error.other("there's no job in {folder.display()}") }
@@ -51,8 +95,8 @@ pub fn Job.open(folder: Path) -> Job {
     fail error.other("another command is using {folder.display()}")
   }
 
-  journal.Contents { ledger, records, size, is_sealed, history: _ } =
-    journal.replay(log.file.read_all())
+  found = log.file.read_all()
+  journal.Contents { ledger, records, size, is_sealed, history } = journal.replay(found)
   if size < log.size {
     Log.line("mailroom: dropped line {records + 1} of the journal, which was torn or damaged")
   }
@@ -62,7 +106,9 @@ pub fn Job.open(folder: Path) -> Job {
   log.sync()
 
   // Nor did it seal the journal, and people are about to act on its last record.
-  var job = Job { ledger, folder, log, records }
+  proof journal.later_bytes_are_ignored(found[..size], found[size..], history)
+  prove found[..size] + found[size..] == found
+  var job = Job { ledger, folder, log, records, found: proof_only(found), history }
   if not is_sealed { job.seal() }
   job
 }
@@ -72,6 +118,7 @@ pub fn Job.path(self, entry: Entry) -> Path { path_in(@folder, entry) }
 // The event isn't durable until `commit`.
 pub fn Job.record(edit self, event: Event) {
   claim @unsaved == old @unsaved + [event]
+  claim ledger.applied(old @ledger, event) == @ledger
 
   @ledger.apply(event) catch _ { panic("the ledger refused {event}") }
   @unsaved.push(event)
@@ -83,8 +130,9 @@ pub fn Job.withhold(edit self, household: Size, reason: Str, rendered: Extent?) 
 
 // After a failure the ledger is ahead of the journal, so the Job has to be dropped.
 pub fn Job.commit(edit self) {
+  require not @has_failed
   claim identical(@ledger, old @ledger)
-  claim if succeeds { @unsaved.is_empty() }
+  claim if succeeds { @is_saved() }
   claim if succeeds and not (old @unsaved).is_empty() { io.Appender.sync returned _ }
 
   if not @unsaved.is_empty() { @append() }
@@ -92,19 +140,35 @@ pub fn Job.commit(edit self) {
 
 // Ends with an empty record, so that later damage to the last real one isn't taken for a tear.
 pub fn Job.seal(edit self) {
+  claim identical(@ledger, old @ledger)
+  claim if succeeds { @is_sealed() }
+
   @commit()
   @append()
 }
 
 fn Job.append(edit self) {
-  @log.add(journal.encode(Record { number: @records, events: @unsaved }))
+  proved require not @has_failed
+
+  // A record is added only after a synced one, so a power cut can tear only the last.
+  claim before io.Appender.add(log, _) { log.synced_size == log.size }
+
+  record = Record { number: @records, events: @unsaved }
+  line = journal.encode(record)
+  spec before = @journal_bytes()
+  proof journal.line_is_added(before, @history, line, record)
+  @has_failed = true
+  @log.add(line)
   @log.sync()
+  @has_failed = false
+  @history = proof_only(@history + [record])
   @records += 1
   @unsaved.clear()
 }
 
 pub fn Job.save_reports(self) {
-  proved require @unsaved.is_empty()
+  // People act on the reports, so what they say has to outlast damage to the journal's last line.
+  proved require @is_sealed()
 
   io.save(@path(:households), reports.household_list(@ledger))
   io.save(@path(:reprint), reports.reprint_list(@ledger))

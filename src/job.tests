@@ -44,3 +44,34 @@ test "opening a job that's closed leaves its journal as it is" {
   _ = Job.open("job")
   expect io.read("job/journal") == closed
 }
+
+type Few = Int where 0 <= it <= 2
+type Step = start_tray | send(Few, tray: Few) | confirm(Few) | destroy(Few) | commit | kill
+
+test "a job that's opened again has the ledger that was last committed" (steps: List<Step>) {
+  create("job", households_of("A1,Ann,H1,1 Elm,10000\nA2,Bo,H2,2 Elm,10000\nA3,Cy,H3,3 Elm,10000"))
+  var committed = Job.open("job").ledger
+  for run in steps.split_where(step => step is :kill) {
+    var job = Job.open("job")
+    expect job.ledger == committed
+    for step in run {
+      event: Event = match step {
+        :start_tray => :tray_started(:letter, 2)
+        :send(household, tray) => :changed(household, :sent(Placement { ..placement, tray }))
+        :confirm(household) => :changed(household, :confirmed)
+        :destroy(household) => :changed(household, :settled(:destroyed))
+        :commit | :kill => {
+          job.commit()
+          committed = job.ledger
+          continue
+        }
+      }
+
+      if ledger.applied(job.ledger, event) is not none { job.record(event) }
+    }
+
+    Disk.restart(0)
+  }
+
+  expect Job.open("job").ledger == committed
+}

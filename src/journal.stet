@@ -58,7 +58,7 @@ spec fn is_line_of(line: [u8], record: Record) -> Bool {
 }
 
 // The first line of `bytes` is whole, and holds this record.
-spec fn begins_with(bytes: [u8], record: Record) -> Bool {
+pub spec fn begins_with(bytes: [u8], record: Record) -> Bool {
   bytes.find('\n') is some(end) and is_line_of(bytes[..end], record)
 }
 
@@ -84,6 +84,10 @@ pub spec fn ends_sealed(records: [Record]) -> Bool {
 
 // The ledger that these records lead to, or none if one of their events is refused.
 pub spec fn ledger_of(records: [Record]) -> Ledger? {
+  claim if result is some(ledger) {
+    records.size > 0 and ledger.households == records[0].households
+  }
+
   last = records.last() else return none
   if records.size == 1 { return new_ledger(last.households) }
   (try ledger_of(records[..records.size - 1])).after(last.events)

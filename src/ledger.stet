@@ -127,6 +127,8 @@ pub fn Ledger.apply(edit self, event: Event) {
 
 // The ledger that these events lead to, or none if one of them is refused.
 pub spec fn Ledger.after(self, events: [Event]) -> Ledger? {
+  claim if result is some(ledger) { ledger.households == @households }
+
   last = events.last() else return self
   applied(try @after(events[..events.size - 1]), last)
 }

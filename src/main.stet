@@ -65,7 +65,7 @@ fn settle(folder: Path, id: Str, finding: Finding) -> u8 {
 
 // Returns the exit code, which is 0 only if every household is confirmed.
 fn report(job: Job) -> u8 {
-  proved require job.unsaved.is_empty()
+  proved require job.is_sealed()
 
   job.save_reports()
 

@@ -33,7 +33,7 @@ type Timeout = Duration where it > 0s
 
 // Returns the signal that cut the run short, if one did.
 pub fn run(edit job: Job, options: Options) -> SignalKind? {
-  claim if succeeds { job.unsaved.is_empty() }
+  claim if succeeds { job.is_sealed() }
 
   job.remove_reports()
   spool = Spool.create(job.path(:spool))

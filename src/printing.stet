@@ -162,7 +162,7 @@ fn Floor.place(edit self, edit job: Job, envelope: Envelope, piece: Spooled) -> 
 
 fn Floor.send(edit self, job: Job, outgoing: Outgoing) {
   // A piece leaves only once the journal on the disk lists it as uncertain.
-  proved require job.unsaved.is_empty()
+  proved require job.is_saved()
   require job.ledger.fates[outgoing.piece.household] is :uncertain(_, _)
 
   frame = printer.frame(outgoing.piece, trays.number(outgoing.tray), outgoing.sides)

@@ -1,5 +1,5 @@
-// Lemmas for `replay`. They show that a journal can be read in only one way, so the records that
-// it finds are the ones that were written.
+// Lemmas about the journal. They show that it can be read in only one way, so the records that
+// `replay` finds are the ones that were written.
 part of journal
 
 // Any records that `saved` begins with are these, as far as both lists go.
@@ -80,4 +80,23 @@ proof fn event_stays_refused(ledger: Ledger, events: [Event], count: Int) {
   if count < events.size {
     event_stays_refused(ledger, events[..events.size - 1], count)
   }
+}
+
+pub proof fn later_bytes_are_ignored(saved: [u8], later: [u8], records: [Record]) {
+  claim if end_of(saved, records) is some(end) { end_of(saved + later, records) == end }
+  claim if end_of(saved + later, records) is some(end) and end <= saved.size {
+    end_of(saved, records) == end
+  }
+
+  if records.size > 0 {
+    later_bytes_are_ignored(saved, later, records[..records.size - 1])
+  }
+}
+
+pub proof fn line_is_added(saved: [u8], records: [Record], line: [u8], record: Record) {
+  require end_of(saved, records) == saved.size, record.number == records.size
+  require begins_with(line, record), line.find('\n') == line.size - 1
+  claim end_of(saved + line, records + [record]) == saved.size + line.size
+
+  later_bytes_are_ignored(saved, line, records)
 }
