@@ -5,8 +5,9 @@ import sockets { SignalQueue }
 import system
 import tasks
 import unix { SignalKind }
+import ./dispatch { Dispatch }
 import ./job { Job }
-import ./ledger { Event, Placement }
+import ./ledger { Event, Ledger }
 import ./pieces { Count, Envelope, envelope_for }
 import ./printer { Printer }
 import ./shell
@@ -22,8 +23,6 @@ const grace = 3s
 // One envelope's printer, and the tray that it's filling. A run never adds to an earlier run's
 // tray, which may have left the room.
 type Lane { printer: Printer, tray: Size? = none }
-
-type Outgoing { envelope: Envelope, piece: Spooled, tray: Size, sides: List<u8> }
 
 type Floor { options: Options, spool: Spool, lanes: List<Lane>, processes: Children<Envelope> }
 
@@ -125,29 +124,33 @@ fn Floor.withhold_rest(edit self, edit job: Job, envelope: Envelope, reason: Str
 
 // Sends each printer what it has asked for. One sync covers those pieces, and this round's news.
 fn Floor.feed(edit self, edit job: Job) {
-  var batch = List<Outgoing>()
+  var batch = List<Dispatch>()
   for envelope in Envelope.all {
+    invariant every dispatch in batch { dispatch.is_listed_in(job.ledger) }
+
     while @lanes[Int(envelope)].printer.take_next() is some(piece) {
+      invariant every dispatch in batch { dispatch.is_listed_in(job.ledger) }
+
       sides = @spool.get(piece) catch e {
         job.withhold(piece.household, "it couldn't be read from the spool: {e}", piece.extent)
         continue
       }
 
-      tray = @place(edit job, envelope, piece)
+      tray = @tray_for(edit job, envelope, piece)
+      batch.push(Dispatch.record(edit job, piece, sides, tray))
       @lanes[Int(envelope)].printer.sent(piece)
-      batch.push(Outgoing { envelope, piece, tray, sides })
     }
   }
 
   job.commit()
-  for outgoing in batch { @send(job, outgoing) }
+  for dispatch in take batch { @send(job, dispatch) }
   for envelope in Envelope.all {
     if not @lanes[Int(envelope)].printer.has_waiting() { @processes.close(envelope) }
   }
 }
 
-// Records the piece as sent, in a new tray if it doesn't fit in the current one. Returns the tray.
-fn Floor.place(edit self, edit job: Job, envelope: Envelope, piece: Spooled) -> Size {
+// Starts a new tray if the piece doesn't fit in the current one.
+fn Floor.tray_for(edit self, edit job: Job, envelope: Envelope, piece: Spooled) -> Size {
   slot = Slot { household: piece.household, extent: piece.extent }
   edit lane = @lanes[Int(envelope)]
   if not (lane.tray is some(current) and job.ledger.trays[current].accepts(slot)) {
@@ -155,20 +158,42 @@ fn Floor.place(edit self, edit job: Job, envelope: Envelope, piece: Spooled) -> 
     job.record(:tray_started(envelope, @options.tray_sheets))
   }
 
-  tray = lane.tray else panic("a tray was just started")
-  job.record(:changed(piece.household, :sent(Placement { tray, extent: piece.extent })))
-  tray
+  lane.tray else panic("a tray was just started")
 }
 
-fn Floor.send(edit self, job: Job, outgoing: Outgoing) {
+fn Floor.send(edit self, job: Job, take dispatch: Dispatch) {
   // A piece leaves only once the journal on the disk lists it as uncertain.
-  proved require job.is_saved()
-  require job.ledger.fates[outgoing.piece.household] is :uncertain(_, _)
+  proved require job.is_saved(), dispatch.is_listed_in(job.ledger)
 
-  frame = printer.frame(outgoing.piece, trays.number(outgoing.tray), outgoing.sides)
-  match @processes.send(outgoing.envelope, frame) {
-    :queued => @processes.set_time_limit(outgoing.envelope, @options.timeout)
+  // It's sent once, just as the ledger has it.
+  claim Children.send.calls.size == 1
+  claim before Children<Envelope>.send(_, printer, bytes) {
+    is_as_listed(job.ledger, dispatch.piece.household, dispatch.sides, printer, bytes)
+  }
+
+  envelope = envelope_for(dispatch.piece.extent.sheets)
+  frame = printer.frame(dispatch.piece, trays.number(dispatch.tray), dispatch.sides)
+  match @processes.send(envelope, frame) {
+    :queued => @processes.set_time_limit(envelope, @options.timeout)
     :closed => {}  // It has stopped reading, so it will exit or time out.
     :full => panic("a printer's queue has no limit")
   }
+}
+
+// The household is uncertain, its tray is for this printer's envelope, and the bytes are its sides
+// between lines that give its own id, tray number and sheet count.
+spec fn is_as_listed(
+  ledger: Ledger,
+  household: Size,
+  sides: [u8],
+  printer: Envelope,
+  bytes: [u8],
+) -> Bool {
+  some(:uncertain(placed, _)) = ledger.fates.get(household) else return false
+  id = ledger.households[household].id
+  numbers = [placed.tray + 1, placed.extent.sheets, sides.size]
+  heading = "piece " + id + numbers.flat_map(number => " " + signed_decimal(number))
+  printer == ledger.trays[placed.tray].envelope
+    and printer == envelope_for(placed.extent.sheets)
+    and bytes == heading + "\n" + sides + "end " + id + "\n"
 }
