@@ -169,10 +169,21 @@ fn Job.append(edit self) {
 pub fn Job.save_reports(self) {
   // People act on the reports, so what they say has to outlast damage to the journal's last line.
   proved require @is_sealed()
+  claim if succeeds {
+    has_saved(@path(:households), reports.household_list(@ledger))
+      and has_saved(@path(:reprint), reports.reprint_list(@ledger))
+      and has_saved(@path(:tickets), reports.tickets(@ledger))
+  }
+
+  claim io.save.calls.size <= 3
 
   io.save(@path(:households), reports.household_list(@ledger))
   io.save(@path(:reprint), reports.reprint_list(@ledger))
   io.save(@path(:tickets), reports.tickets(@ledger))
+}
+
+spec fn has_saved(path: Path, text: [u8]) -> Bool {
+  any io.save(to, contents, _) returned _ { to == path and contents == text }
 }
 
 // Call this before a change, so that a crash leaves no stale list for someone to act on.

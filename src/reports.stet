@@ -4,7 +4,7 @@ import system
 import ./households { Household }
 import ./ledger { Fate, Ledger }
 import ./pieces { Extent, envelope_for }
-import ./trays { Tray }
+import ./trays { Slot }
 
 type Status = confirmed | withheld | uncertain
 
@@ -87,8 +87,6 @@ fn as_csv(ledger: Ledger, listed: [Size]) -> Text {
   rows.write_row(heading)
   proof csv.written_table_grows(rows.pending_text(), "", table, 0, rows)
   for done, at in listed {
-    invariant rows.escapes_formulas() and rows.separator_byte() == ','
-
     // The text so far reads back as `table`, which has the heading and the rows that are done.
     invariant csv.is_written_table(rows.pending_text(), table, ',', true)
     invariant table.size == done + 1 and table[0] == heading
@@ -128,35 +126,88 @@ fn row_for(household: Household, fate: Fate) -> List<Text> {
   ]
 }
 
-// Each ticket ends with a form feed, so that it prints on a page of its own.
 pub fn tickets(ledger: Ledger) -> Text {
-  var text = ""
-  for at, tray in ledger.trays {
-    if not tray.slots.is_empty() { text.add("{ticket(ledger, at, tray)}\u{c}\n") }
-  }
+  // Each tray's ticket is there once, in the order of their numbers.
+  claim result == range_list(0, ledger.trays.size).flat_map(at => ticket(ledger, Size(at)).bytes)
 
+  var text = ""
+  for at, _ in ledger.trays { text.add(ticket(ledger, at)) }
   text
 }
 
-fn ticket(ledger: Ledger, at: Size, tray: Tray) -> Text {
-  require not tray.slots.is_empty()
+// An empty tray has no ticket. Any other ends with a form feed, so that it gets a page of its own.
+fn ticket(ledger: Ledger, at: Size) -> Text {
+  require at < ledger.trays.size
 
-  zips = tray.slots.map(slot => ledger.households[slot.household].zip)
-  var text = "TRAY {trays.number(at)}: {tray.envelope}, ZIP {zips[0]} to {zips[zips.size - 1]}\n"
-  text.add("{tray.slots.size.with_noun("piece", "pieces")}, {tray.sheets} of {tray.limit} sheets\n")
+  // It has the line READY TO MAIL just if the tray has pieces, and every one of them is confirmed.
+  claim result.bytes.parts('\n').has("READY TO MAIL") == is_ready(ledger, at)
+  claim ledger.trays[at].slots.is_empty()
+    or result.bytes.starts_with("TRAY " + signed_decimal(at + 1) + ":")
+
+  tray = ledger.trays[at]
+  if tray.slots.is_empty() { return "" }
+
+  var text = ""
+  add_line(edit text, title(ledger, at))
+  add_line(
+    edit text,
+    "{tray.slots.size.with_noun("piece", "pieces")}, {tray.sheets} of {tray.limit} sheets",
+  )
+  prove not has_ready_line(text)
 
   uncertain = tray.slots.count(slot => ledger.fates[slot.household] is :uncertain(_, _))
-  text.add(if uncertain == 0 { "READY TO MAIL\n" } else { "HOLD: {uncertain} uncertain\n" })
+  prove (uncertain == 0) == is_ready(ledger, at)
+  add_line(edit text, if uncertain == 0 { "READY TO MAIL" } else { "HOLD: {uncertain} uncertain" })
   for position, slot in tray.slots {
-    fate = ledger.fates[slot.household]
-    text.add("{column(position + 1, 5)}  {zips[position].pad_end(10)}  ")
-    text.add(
-      "{ledger.households[slot.household].id}  {slot.extent.sheets.with_noun("sheet", "sheets")}"
-    )
-    text.add(if fate is :uncertain(_, _) { "  UNCERTAIN: {note_on(fate)}\n" } else { "\n" })
+    invariant has_ready_line(text) == (uncertain == 0) and text.ends_with("\n")
+    invariant text.bytes.starts_with("TRAY " + signed_decimal(at + 1) + ":")
+
+    add_line(edit text, piece_line(ledger, position, slot))
   }
 
+  add_line(edit text, "\u{c}")
   text
+}
+
+spec fn is_ready(ledger: Ledger, at: Size) -> Bool {
+  tray = ledger.trays.get(at) else return false
+  not tray.slots.is_empty()
+    and every slot in tray.slots { ledger.fates[slot.household] is :confirmed(_) }
+}
+
+spec fn has_ready_line(text: [u8]) -> Bool { text.parts('\n').has("READY TO MAIL") }
+
+fn add_line(edit text: Text, line: Str) {
+  proved require not line.has('\n'), text.is_empty() or text.ends_with("\n")
+  claim text == old text + line + "\n"
+  claim has_ready_line(text) == (has_ready_line(old text) or line == "READY TO MAIL")
+
+  spec before = text.bytes
+  text.add("{line}\n")
+  proof if not before.is_empty() {
+    parts_join(before[..before.size - 1], '\n', line.bytes + "\n")
+    prove before == before[..before.size - 1] + "\n" + ""
+    prove text.bytes == before[..before.size - 1] + "\n" + (line.bytes + "\n")
+  }
+}
+
+fn title(ledger: Ledger, at: Size) -> Text {
+  claim not result.has('\n') and result.bytes.starts_with("TRAY " + signed_decimal(at + 1) + ":")
+
+  tray = ledger.trays[at]
+  first = ledger.households[tray.slots[0].household]
+  last = ledger.households[tray.slots[tray.slots.size - 1].household]
+  "TRAY {trays.number(at)}: {tray.envelope}, ZIP {first.zip} to {last.zip}"
+}
+
+fn piece_line(ledger: Ledger, position: Size, slot: Slot) -> Text {
+  claim not result.has('\n') and result != "READY TO MAIL"
+
+  household = ledger.households[slot.household]
+  fate = ledger.fates[slot.household]
+  sheets = slot.extent.sheets.with_noun("sheet", "sheets")
+  note = if fate is :uncertain(_, _) { "  UNCERTAIN: {note_on(fate)}" } else { "" }
+  "{column(position + 1, 5)}  {household.zip.pad_end(10)}  {household.id}  {sheets}{note}"
 }
 
 pub fn summary(ledger: Ledger) -> Text {

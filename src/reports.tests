@@ -58,3 +58,23 @@ test "the summary accounts for every page" {
 
     """
 }
+
+test "a tray is ready once its last piece is confirmed, and has no ticket once it's empty" {
+  var ledger = after_a_jam()
+  ledger.apply(:tray_started(:flat, 10))
+  ledger.apply(:changed(2, :sent(Placement { tray: 1, extent: Extent { pages: 20, sheets: 10 } })))
+  ledger.apply(:changed(2, :sheets_reported(10)))
+  expect verdicts(ledger) == ["HOLD: 1 uncertain", "HOLD: 1 uncertain"]
+
+  ledger.apply(:changed(1, :settled(:found)))
+  expect verdicts(ledger) == ["READY TO MAIL", "HOLD: 1 uncertain"]
+
+  ledger.apply(:changed(2, :settled(:destroyed)))
+  expect verdicts(ledger) == ["READY TO MAIL"]
+}
+
+fn verdicts(ledger: Ledger) -> List<Text> {
+  tickets(ledger)
+    .split_text("\u{c}\n")
+    .filter_map(page => page.split('\n').get(2).map(line => "{line}"))
+}

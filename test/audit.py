@@ -55,3 +55,14 @@ for row in listed:
         assert pages == whole[: len(pages)], row
     else:
         assert row["status"] == "withheld" and not pages, row
+
+ticketed = []
+for ticket in pathlib.Path(job, "tickets.txt").read_text().split("\f\n")[:-1]:
+    title, totals, verdict, *pieces = ticket.splitlines()
+    number = re.match(r"TRAY (\d+):", title).group(1)
+    inside = [row for row in listed if row["tray"] == number]
+    assert [line.split()[2] for line in pieces] == [row["household"] for row in inside], title
+    assert totals.endswith(f" {sum(int(row['sheets']) for row in inside)} of {limit} sheets"), title
+    assert (verdict == "READY TO MAIL") == all(row["status"] == "confirmed" for row in inside), title
+    ticketed.append(number)
+assert sorted(ticketed) == sorted({row["tray"] for row in listed} - {""})
