@@ -188,5 +188,15 @@ spec fn has_saved(path: Path, text: [u8]) -> Bool {
 
 // Call this before a change, so that a crash leaves no stale list for someone to act on.
 pub fn Job.remove_reports(self) {
+  claim if succeeds {
+    has_removed(@path(:households))
+      and has_removed(@path(:reprint))
+      and has_removed(@path(:tickets))
+  }
+
   for entry in [Entry.reprint, :households, :tickets] { io.remove(@path(entry)) }
+}
+
+spec fn has_removed(path: Path) -> Bool {
+  any io.remove(removed, durable) returned _ { removed == path and durable }
 }

@@ -12,11 +12,17 @@ import ./households
 import ./job { Job }
 import ./ledger { Finding }
 import ./print_run
+import ./printer
 import ./printing
 import ./reports
 
 // Nothing reaches a printer except through the function that needs the journal to be synced.
 claim never uses children.Children.send except [printing.Floor.send]
+
+// A job changes only while it has no reports, so a crash can't leave stale ones.
+claim before Job.record(_, _) {
+  Job.remove_reports returned _ and Job.save_reports never called
+}
 
 // Renders bank statements, and prints them into mail trays.
 data Mailroom { command: Command }
@@ -50,6 +56,13 @@ fn print_job(folder: Path, options: print_run.Options) -> u8 {
 }
 
 fn settle(folder: Path, id: Str, finding: Finding) -> u8 {
+  // It records what the person said, of the household that they named.
+  claim before Job.record(changing, event) {
+    event is :changed(at, :settled(said))
+      and said == finding
+      and changing.ledger.households.get(at)?.id == id
+  }
+
   var job = Job.open(folder)
   household = job.ledger.households.find_where(candidate => candidate.id == id)
     else fail error.other("the job has no household {id}")
@@ -66,6 +79,9 @@ fn settle(folder: Path, id: Str, finding: Finding) -> u8 {
 // Returns the exit code, which is 0 only if every household is confirmed.
 fn report(job: Job) -> u8 {
   proved require job.is_sealed()
+  claim if succeeds {
+    (result == 0) == every fate in job.ledger.fates { fate is :confirmed(_) }
+  }
 
   job.save_reports()
 
@@ -76,6 +92,16 @@ fn report(job: Job) -> u8 {
 }
 
 fn run(command: Command) -> u8 {
+  // Only the settle command says that a piece was found or destroyed, and it says nothing else.
+  claim before Job.record(_, event) {
+    (event is :changed(_, :settled(_))) == (command is :settle(_, _, _))
+  }
+
+  // Any other confirmation is one that a printer's message amounted to.
+  claim before Job.record(_, event) {
+    if event is :changed(_, :confirmed) { printer.was_heard(event) }
+  }
+
   match command {
     :new(folder, customers) => start_job(folder.path(), customers.path())
     :print(folder, options) => return print_job(folder.path(), options)

@@ -56,12 +56,34 @@ pub fn Printer.take_waiting(edit self) -> Deque<Spooled> { replace(edit @waiting
 // Adds the events that this output amounts to, as far as any fault. After a fault, nothing that the
 // printer says is believed. Nor is a line with no newline, which may have been cut short.
 pub fn Printer.hear(edit self, take output: List<u8>, edit events: List<Event>) {
+  // A printer can only report sheets and confirm pieces, and only those that it was sent.
+  claim (old events).is_prefix_of(events)
+  claim every event in events[(old events).size..] {
+    event is :changed(household, :sheets_reported(_) | :confirmed)
+      and any piece in (old @unconfirmed).items() { piece.household == household }
+  }
+
+  claim every event in events[(old events).size..] { was_heard(event) }
+
   if @has_faulted { return }
   while @next_line(edit output) {
+    // Each event so far came from a message.
+    invariant every event in events[(old events).size..] { was_heard(event) }
+
+    // Pieces only leave the queue here.
+    invariant every piece in @unconfirmed.items() {
+      any sent in (old @unconfirmed).items() { sent.household == piece.household }
+    }
+
     message = parse(@lines.line()) else fail @fault("said \"{@lines.line().utf8_lossy()}\"")
 
     if @event_for(message) is some(event) { events.push(event) }
   }
+}
+
+// Some message of a printer amounted to this event.
+pub spec fn was_heard(event: Event) -> Bool {
+  any Printer.event_for(_, _) returned heard { heard == event }
 }
 
 fn Printer.next_line(edit self, edit output: List<u8>) -> Bool {

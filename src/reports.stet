@@ -184,11 +184,7 @@ fn add_line(edit text: Text, line: Str) {
 
   spec before = text.bytes
   text.add("{line}\n")
-  proof if not before.is_empty() {
-    parts_join(before[..before.size - 1], '\n', line.bytes + "\n")
-    prove before == before[..before.size - 1] + "\n" + ""
-    prove text.bytes == before[..before.size - 1] + "\n" + (line.bytes + "\n")
-  }
+  proof if not before.is_empty() { prove before == before[..before.size - 1] + "\n" + "" }
 }
 
 fn title(ledger: Ledger, at: Size) -> Text {
