@@ -84,7 +84,7 @@ pub fn Job.open(folder: Path) -> Job {
   claim if succeeds {
     any io.File.read_all(_, _) returned saved {
       any journal.replay(replayed) returned contents {
-        replayed == saved and contents.ledger == result.ledger
+        replayed == saved and result.found == saved and contents.ledger == result.ledger
       }
     }
   }
