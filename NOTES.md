@@ -2,6 +2,7 @@
 
 ## Open questions
 SPEC.md is a brief, so these were decided without the owner.
+- **Must rule 5 survive a crash and then damage to the journal's last line, before any command has read it?** Here it doesn't: that looks like a torn write, so the line is dropped with a warning, and a piece that it had as sent is withheld. Ruling it out by a closing record before each send would take about 70% more syncs.
 - **What counts as withheld?** Here, any household of which nothing is on paper: its rendering failed, it's too thick for a tray, or its printer stopped before asking for it. The reprint list is exactly those.
 - **Should one failed statement hold back the household's others?** Here it does, so that a household gets one envelope.
 - **How does an uncertain piece ever get resolved?** Here, a person looks for it, and says that it was found whole or has been destroyed.

@@ -70,25 +70,46 @@ ends when there are no more pieces. If it writes anything else, or makes no prog
 `--printer-timeout`, it's stopped, and the other printers carry on.
 
 ## What's proved, and what's tested
-Proved:
-- A piece is made only if each of the household's renderers exited with 0 and signed off with its
-  own account and page count. It holds just those pages, and its counts are theirs. Giving each
-  renderer its customer, and carrying the piece to the printer, are only tested.
-- In the ledger, no tray exceeds its sheet limit. Each holds one kind of envelope, in the order of
-  the job's households. That this is postal order is only tested.
-- The ledger has one status for each household, and a confirmed or uncertain one is in exactly one
-  tray. Its reprint list is exactly the withheld.
-- In the ledger, only a withheld household can be sent. It's withheld again only by `destroyed`, and
-  confirmed only by `found` or a confirmation. A printer's confirmation counts only if it names its
-  oldest unconfirmed piece and that piece's sheets.
-- Nothing is sent to a printer while the ledger has changes that haven't been synced. Writing those
-  to the journal and reading them back are only tested.
+Proved, for calls that don't panic:
+- **Households.** Each customer is in exactly one household, no two households have the same id, and
+  a job starts with them in postal order. Customers are refused just if an account is repeated or a
+  household has two addresses. Reading them from CSV is only tested.
+- **Pieces.** A piece is made only if each of the household's renderers exited with 0 and signed off
+  with its own account and page count. It holds just those pages, and its counts are theirs. Giving
+  each renderer its customer is only tested.
+- **Trays.** In the ledger, no tray exceeds its sheet limit. Each holds one kind of envelope, in the
+  order of the job's households. That the limit is `--tray-sheets`, and where one envelope's sheet
+  counts end and the next one's begin, are only tested.
+- **Statuses.** The ledger has one status for each household, and a confirmed or uncertain one is in
+  exactly one tray. Only a withheld household can be sent. It's withheld again only by `settle …
+  destroyed`, and confirmed only by `settle … found` or by a printer's message that names its oldest
+  unconfirmed piece and that piece's sheets. Parsing a printer's lines is only tested.
+- **Sending.** A piece is sent at most once for each time that it leaves the reprint list, and only
+  once the synced journal has it as uncertain. It goes to the printer for its envelope, with the id,
+  tray number and sheet count that the ledger has, and with bytes that have the SHA-256 of the piece
+  that was spooled. That each printer is started with its own command, and gets its pieces in the
+  tray's order, is only tested.
+- **The journal.** Replaying the bytes that a command has saved gives the ledger that it had then,
+  even with an unfinished line after them. Whatever else follows them, replay keeps all of their
+  records or refuses the job. The proof stops at the file: it supposes that the disk gives back what
+  was synced, and that nobody else writes there. Locking, and telling damage from a torn write, are
+  only tested.
+- **Reports.** Read as CSV, households.csv has one row for each household, with its id and status,
+  and reprint.csv has just the withheld. A ticket has the line READY TO MAIL just if every piece in
+  its tray is confirmed. The other columns and lines, and the totals, are only tested.
+- **No stale reports.** The reports are removed before the ledger changes. They're written only once
+  the journal is synced and its last record has no events, so losing that line changes none of them.
 
-Checked at run time: a piece is listed as uncertain before it's sent, a spooled piece has the hash
-that it was saved with, and each line of the journal has its checksum and number.
+Checked at run time: a spooled piece has the hash that it was saved with, and the id of the household
+that it's recorded for. Each line of the journal has its checksum and number. The ledger accepts
+every event that's recorded, and a job isn't committed again after a write has failed.
 
-Only tested: grouping customers, the text of the reports, timeouts, signals and the demo commands.
-Simulated kills, power cuts, disk faults and two runs at once never print a piece twice. The scripts
-in test/ run real processes, and compare the reports with the demo printer's paper.
+Only tested: timeouts, signals, the spool's privacy and the demo commands. Simulated kills, power
+cuts, disk faults and two runs at once never print a piece twice. The scripts in test/ run real
+processes, and compare the lists and tickets with the demo printer's paper.
 
-With the demo commands on four cores, 20,000 households (280,000 pages) took 28 s and 26 MB.
+Not covered: a journal that's replaced by an older copy or loses whole lines at its end, or whose
+last line is damaged between a crash and the next command. A piece that was sent can then be put on
+the reprint list. A damaged line gets a warning, so check the trays if you see one.
+
+With the demo commands on four cores, 20,000 households (280,000 pages) took 28 to 40 s and 26 MB.
