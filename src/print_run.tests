@@ -80,6 +80,20 @@ test "a piece that was reported as uncertain stays so if the last line is damage
   })
 }
 
+test "a sent piece isn't printed again after a kill and damage to the last line" with scenarios {
+  scene(() => {
+    new_job(["2"])
+    run = start_command(print_command(letter: "hang:1"))
+    wait(5s)
+    run.signal(:kill)
+    _ = run.wait_for_exit(1s)
+
+    damage_journal(from_end: 1)
+    _ = print()
+    expect paper("letter") == ["H1"] and statuses() == "uncertain"
+  })
+}
+
 // Holds the reports against the paper, for a job of one-member households.
 fn check_against_paper() {
   expect run_command("report job").exit_code is 0 | 1
