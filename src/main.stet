@@ -16,7 +16,7 @@ import ./printer
 import ./printing
 import ./reports
 
-// Nothing reaches a printer except through the function that needs the journal to be synced.
+// Nothing reaches a printer except through the function that needs the journal to be sealed.
 claim never uses children.Children.send except [printing.Floor.send]
 
 // A job changes only while it has no reports, so a crash can't leave stale ones.

@@ -162,8 +162,9 @@ fn Floor.tray_for(edit self, edit job: Job, envelope: Envelope, piece: Spooled) 
 }
 
 fn Floor.send(edit self, job: Job, take dispatch: Dispatch) {
-  // A piece leaves only once the journal on the disk lists it as uncertain.
-  proved require job.is_saved(), dispatch.is_listed_in(job.ledger)
+  // A piece leaves only once the journal on the disk lists it as uncertain, and would still do so
+  // without its last line.
+  proved require job.is_sealed(), dispatch.is_listed_in(job.ledger)
 
   // It's sent once, just as the ledger has it.
   claim Children.send.calls.size == 1
