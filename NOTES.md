@@ -2,7 +2,6 @@
 
 ## Open questions
 SPEC.md is a brief, so these were decided without the owner.
-- **Must rule 5 survive a crash and then damage to the journal's last line, before any command has read it?** Here it doesn't: that looks like a torn write, so the line is dropped with a warning, and a piece that it had as sent is withheld. Ruling it out by a closing record before each send would take about 70% more syncs.
 - **What counts as withheld?** Here, any household of which nothing is on paper: its rendering failed, it's too thick for a tray, or its printer stopped before asking for it. The reprint list is exactly those.
 - **Should one failed statement hold back the household's others?** Here it does, so that a household gets one envelope.
 - **How does an uncertain piece ever get resolved?** Here, a person looks for it, and says that it was found whole or has been destroyed.
@@ -32,4 +31,4 @@ SPEC.md is a brief, so these were decided without the owner.
 - Rendered statements wait in JOB/spool, which only the user can read, until the job's next report.
 - A second command on a busy job exits with 2 at once.
 - A journal's last line is dropped, with a warning, if it's damaged, as a crash may leave it. Damage before that makes every command refuse the job.
-- The journal ends with an empty record before any report is written, so nothing that was reported is lost with its last line. After a crash, the next command adds that record, even `report`.
+- The journal ends with an empty record before any piece is sent or any report is written, so nothing that was sent or reported is lost with its last line. After a crash, the next command adds that record, even `report`.

@@ -85,10 +85,10 @@ Proved, for calls that don't panic:
   destroyed`, and confirmed only by `settle … found` or by a printer's message that names its oldest
   unconfirmed piece and that piece's sheets. Parsing a printer's lines is only tested.
 - **Sending.** A piece is sent at most once for each time that it leaves the reprint list, and only
-  once the synced journal has it as uncertain. It goes to the printer for its envelope, with the id,
-  tray number and sheet count that the ledger has, and with bytes that have the SHA-256 of the piece
-  that was spooled. That each printer is started with its own command, and gets its pieces in the
-  tray's order, is only tested.
+  once the synced journal has it as uncertain, and would without its last line. It goes to the
+  printer for its envelope, with the id, tray number and sheet count that the ledger has, and with
+  bytes that have the SHA-256 of the piece that was spooled. That each printer is started with its
+  own command, and gets its pieces in the tray's order, is only tested.
 - **The journal.** Replaying the bytes that a command has saved gives the ledger that it had then,
   even with an unfinished line after them. Whatever else follows them, replay keeps all of their
   records or refuses the job. The proof stops at the file: it supposes that the disk gives back what
@@ -108,8 +108,7 @@ Only tested: timeouts, signals, the spool's privacy and the demo commands. Simul
 cuts, disk faults and two runs at once never print a piece twice. The scripts in test/ run real
 processes, and compare the lists and tickets with the demo printer's paper.
 
-Not covered: a journal that's replaced by an older copy or loses whole lines at its end, or whose
-last line is damaged between a crash and the next command. A piece that was sent can then be put on
-the reprint list. A damaged line gets a warning, so check the trays if you see one.
+Not covered: a journal that's replaced by an older copy or is cut short. A piece that was sent can
+then be put on the reprint list.
 
 With the demo commands on four cores, 20,000 households (280,000 pages) took 28 to 40 s and 26 MB.

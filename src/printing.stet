@@ -122,7 +122,7 @@ fn Floor.withhold_rest(edit self, edit job: Job, envelope: Envelope, reason: Str
   }
 }
 
-// Sends each printer what it has asked for. One sync covers those pieces, and this round's news.
+// Sends each printer what it has asked for. One record covers those pieces, and this round's news.
 fn Floor.feed(edit self, edit job: Job) {
   var batch = List<Dispatch>()
   for envelope in Envelope.all {
@@ -142,7 +142,7 @@ fn Floor.feed(edit self, edit job: Job) {
     }
   }
 
-  job.commit()
+  if batch.is_empty() { job.commit() } else { job.seal() }
   for dispatch in take batch { @send(job, dispatch) }
   for envelope in Envelope.all {
     if not @lanes[Int(envelope)].printer.has_waiting() { @processes.close(envelope) }
