@@ -1,5 +1,5 @@
 // These tests run the real main on a simulated machine.
-import server/scenarios { CommandResult, read_file, run_command }
+import server/scenarios { CommandResult, read_file, run_command, write_file }
 import ./fakes { damage_journal, new_job, paper, print, scene, statuses }
 import ./helpers { header }
 
@@ -79,5 +79,20 @@ test "damage to the last line loses nothing of a command that ended" with scenar
     _ = run_command("report job")
     expect read_file("job/households.csv") == listed
     expect statuses() == if is_settled { "confirmed confirmed" } else { "confirmed uncertain" }
+  })
+}
+
+test "a finished job isn't printed again from an older copy of its journal" with scenarios {
+  scene(() => {
+    new_job(["2", "2"])
+    older = read_file("job/journal") else panic("the job has a journal")
+    expect print().exit_code == 0
+
+    write_file("job/journal", older)
+    result = print()
+    expect paper("letter") == ["H1", "H2"] and statuses() == "confirmed confirmed"
+    expect result == refusal(
+      "the journal has lost lines since the last report, so it can't say what was printed"
+    )
   })
 }
