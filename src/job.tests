@@ -45,6 +45,35 @@ test "opening a job that's closed leaves its journal as it is" {
   expect io.read("job/journal") == closed
 }
 
+test "a journal that's cut short anywhere gives what was reported, or is refused and left alone" {
+  new_job()
+  reported = report_after(sending + [:changed(0, :confirmed)])
+  whole = io.read("job/journal")
+  left = whole[..each(0..=whole.size)]
+  io.save("job/journal", left)
+
+  // Only the last line can be done without.
+  if left.count(byte => byte == '\n') >= whole.count(byte => byte == '\n') - 1 {
+    expect Job.open("job").ledger == reported
+  } else {
+    expect Job.open("job") fails _
+    expect io.read("job/journal") == left
+  }
+}
+
+// Saves each event in a record of its own.
+fn report_after(events: [Event]) -> Ledger {
+  var job = Job.open("job")
+  for event in events {
+    job.record(event)
+    job.commit()
+  }
+
+  job.seal()
+  job.save_reports()
+  job.ledger
+}
+
 type Few = Int where 0 <= it <= 2
 type Step = start_tray | send(Few, tray: Few) | confirm(Few) | destroy(Few) | commit | kill
 
