@@ -2,6 +2,7 @@
 
 ## Open questions
 SPEC.md is a brief, so these were decided without the owner.
+- **Must rule 5 survive a restored backup?** Here it survives a journal that has lost reported lines, but not an older copy of the whole job folder, or the loss of a killed run's lines before the next report. Those pieces are printed again. The first needs a record outside the folder, and the second would take two more syncs for each send.
 - **What counts as withheld?** Here, any household of which nothing is on paper: its rendering failed, it's too thick for a tray, or its printer stopped before asking for it. The reprint list is exactly those.
 - **Should one failed statement hold back the household's others?** Here it does, so that a household gets one envelope.
 - **How does an uncertain piece ever get resolved?** Here, a person looks for it, and says that it was found whole or has been destroyed.
@@ -31,4 +32,5 @@ SPEC.md is a brief, so these were decided without the owner.
 - Rendered statements wait in JOB/spool, which only the user can read, until the job's next report.
 - A second command on a busy job exits with 2 at once.
 - A journal's last line is dropped, with a warning, if it's damaged, as a crash may leave it. Damage before that makes every command refuse the job.
+- A job with no JOB/lines-reported, such as one from an earlier version, is taken at its journal's word. If that file is damaged, every command refuses the job.
 - The journal ends with an empty record before any piece is sent or any report is written, so nothing that was sent or reported is lost with its last line. After a crash, the next command adds that record, even `report`.

@@ -48,7 +48,8 @@ The last three print the totals of households, pages and sheets, and write these
 `households.csv` lists everyone, `reprint.csv` lists the withheld and why, and `tickets.txt` has a
 ticket for each tray, which says whether to mail it or hold it. They exit with 0 if every household
 is confirmed, 1 if some aren't, and 2 after an error. `JOB/journal` is the only record of what was
-printed, so never edit it or restore an older copy.
+printed, so never edit it or restore an older copy. `JOB/lines-reported` says how long it was at the
+last report, and a job whose journal is shorter is refused.
 
 ## Writing a renderer or a printer
 Both are shell lines, and their standard error is passed through.
@@ -92,8 +93,8 @@ Proved, for calls that don't panic:
 - **The journal.** Replaying the bytes that a command has saved gives the ledger that it had then,
   even with an unfinished line after them. Whatever else follows them, replay keeps all of their
   records or refuses the job. The proof stops at the file: it supposes that the disk gives back what
-  was synced, and that nobody else writes there. Locking, and telling damage from a torn write, are
-  only tested.
+  was synced, and that nobody else writes there. Locking, telling damage from a torn write, and
+  noticing lost lines are only tested.
 - **Reports.** Read as CSV, households.csv has one row for each household, with its id and status,
   and reprint.csv has just the withheld. A ticket has the line READY TO MAIL just if every piece in
   its tray is confirmed. The other columns and lines, and the totals, are only tested.
@@ -108,7 +109,7 @@ Only tested: timeouts, signals, the spool's privacy and the demo commands. Simul
 cuts, disk faults and two runs at once never print a piece twice. The scripts in test/ run real
 processes, and compare the lists and tickets with the demo printer's paper.
 
-Not covered: a journal that's replaced by an older copy or is cut short. A piece that was sent can
-then be put on the reprint list.
+Not covered: restoring an older copy of the whole job folder, or losing lines that a killed run wrote
+before they've been reported. A piece that was sent can then be put on the reprint list.
 
 With the demo commands on four cores, 20,000 households (280,000 pages) took 28 to 40 s and 26 MB.

@@ -10,6 +10,7 @@ import ./reports
 // All that the program puts in a job's folder.
 pub table Entry | file_name: Str {
   journal       | "journal"
+  reported      | "lines-reported"
   households    | "households.csv"
   reprint       | "reprint.csv"
   tickets       | "tickets.txt"
@@ -97,6 +98,12 @@ pub fn Job.open(folder: Path) -> Job {
 
   found = log.file.read_all()
   journal.Contents { ledger, records, size, is_sealed, history } = journal.replay(found)
+  if records < lines_reported(folder) {
+    fail error.other(
+      "the journal has lost lines since the last report, so it can't say what was printed"
+    )
+  }
+
   if size < log.size {
     Log.line("mailroom: dropped line {records + 1} of the journal, which was torn or damaged")
   }
@@ -111,6 +118,14 @@ pub fn Job.open(folder: Path) -> Job {
   var job = Job { ledger, folder, log, records, found: proof_only(found), history }
   if not is_sealed { job.seal() }
   job
+}
+
+// How many of the journal's lines the last reports rested on. A journal that's cut short, or is an
+// older copy, can't show that by itself.
+fn lines_reported(folder: Path) -> Int {
+  path = path_in(folder, :reported)
+  text = io.read_text(path) catch io.Error { reason: :missing, .. } { return 0 }
+  text.trim().to_int() else fail error.other("{path.display()} is damaged")
 }
 
 pub fn Job.path(self, entry: Entry) -> Path { path_in(@folder, entry) }
@@ -175,8 +190,14 @@ pub fn Job.save_reports(self) {
       and has_saved(@path(:tickets), reports.tickets(@ledger))
   }
 
-  claim io.save.calls.size <= 3
+  // It saves nothing else but the count of lines, which leaves out the empty last record.
+  claim if succeeds {
+    has_saved(@path(:reported), signed_decimal(@history.size - 1) + "\n")
+  }
 
+  claim io.save.calls.size <= 4
+
+  io.save(@path(:reported), "{@records - 1}\n")
   io.save(@path(:households), reports.household_list(@ledger))
   io.save(@path(:reprint), reports.reprint_list(@ledger))
   io.save(@path(:tickets), reports.tickets(@ledger))

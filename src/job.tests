@@ -61,6 +61,16 @@ test "a journal that's cut short anywhere gives what was reported, or is refused
   }
 }
 
+test "a job is refused if its count of reported lines is damaged, but not if it has none" {
+  new_job()
+  reported = report_after(sending)
+  io.save("job/lines-reported", "")
+  expect Job.open("job") fails _
+
+  io.remove("job/lines-reported")
+  expect Job.open("job").ledger == reported
+}
+
 // Saves each event in a record of its own.
 fn report_after(events: [Event]) -> Ledger {
   var job = Job.open("job")
