@@ -1,4 +1,4 @@
-import server/scenarios { power_loss, read_file, run_command, start_command, wait }
+import server/scenarios { main_host, power_loss, read_file, run_command, start_command, wait }
 import ./fakes {
   damage_journal, new_job, notes, paper, print, print_command, rows, scene, statuses,
 }
@@ -91,6 +91,17 @@ test "a sent piece isn't printed again after a kill and damage to the last line"
     damage_journal(from_end: 1)
     _ = print()
     expect paper("letter") == ["H1"] and statuses() == "uncertain"
+  })
+}
+
+test "report works after the spool has filled the disk" with scenarios {
+  scene(() => {
+    // As in a real month, the reports are larger than a piece, and smaller than the spool.
+    new_job(List.filled(10, "40"))
+    main_host().edit_disk(disk => { disk.free_bytes = 2000 })
+    expect print(options: "--jobs 1").exit_code == 2
+    expect run_command("report job").stderr == ""
+    expect rows("reprint.csv").size == 10
   })
 }
 
