@@ -105,6 +105,29 @@ test "report works after the spool has filled the disk" with scenarios {
   })
 }
 
+test "wherever the disk fills, the spool never keeps the reports from being written"
+    with scenarios {
+  set_time_limit(120s)
+  room = 1000 * each(2..=24)
+  scene(() => {
+    new_job(List.filled(10, "40"))
+    main_host().edit_disk(disk => { disk.free_bytes = room })
+    result = print(options: "--jobs 1")
+
+    // Only the spool itself, or the journal while it's needed, may run out of room.
+    expect result.exit_code != 2
+      or result.stderr.contains("job/spool/")
+      or result.stderr.contains("job/journal")
+
+    // Another program takes whatever room a failed run has left.
+    if result.exit_code == 2 {
+      main_host().edit_disk(disk => { disk.free_bytes = 0 })
+    }
+
+    expect run_command("report job").stderr == "" and rows().size == 10
+  })
+}
+
 // Holds the reports against the paper, for a job of one-member households.
 fn check_against_paper() {
   expect run_command("report job").exit_code is 0 | 1
