@@ -29,7 +29,7 @@ SPEC.md is a brief, so these were decided without the owner.
 - A piece is uncertain even if its printer reported every sheet, or never read it.
 - The page totals leave out households that have no whole rendering.
 - The reports are removed while a job changes, so that a crash can't leave stale ones.
-- Rendered statements wait in JOB/spool, which only the user can read, until the job's next report.
+- Rendered statements wait in JOB/spool, which only the user can read, until the run ends. After a crash or an error, the next command removes them.
 - A second command on a busy job exits with 2 at once.
 - A journal's last line is dropped, with a warning, if it's damaged, as a crash may leave it. Damage before that makes every command refuse the job.
 - A job with no JOB/lines-reported, such as one from an earlier version, is taken at its journal's word. If that file is damaged, every command refuses the job.

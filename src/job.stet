@@ -108,6 +108,9 @@ pub fn Job.open(folder: Path) -> Job {
     Log.line("mailroom: dropped line {records + 1} of the journal, which was torn or damaged")
   }
 
+  // A failed run's spool may have filled the disk, so it goes before anything is written.
+  io.remove_tree(path_in(folder, :spool))
+
   // A run that was killed may have left a torn record, or a whole one that isn't synced.
   log.cut_to(size)
   log.sync()

@@ -84,9 +84,6 @@ fn report(job: Job) -> u8 {
   }
 
   job.save_reports()
-
-  // This also clears away the statements that a killed run left.
-  io.remove_tree(job.path(:spool))
   io.write_stdout(reports.summary(job.ledger))
   if job.ledger.fates.all(fate => fate is :confirmed(_)) { 0 } else { 1 }
 }

@@ -1,5 +1,6 @@
 // The print command, which renders and prints whatever is on a job's reprint list.
 import cli
+import io
 import sockets { SignalQueue }
 import tasks
 import unix { SignalKind }
@@ -41,6 +42,8 @@ pub fn run(edit job: Job, options: Options) -> SignalKind? {
     render_and_print(edit job, spool, options, signals)
   })
 
+  // The journal and the reports may need the spool's room.
+  io.remove_tree(job.path(:spool))
   job.seal()
   signal
 }
