@@ -2,6 +2,7 @@
 import csv
 import io
 import json
+import sockets
 import tasks
 import server/scenarios { CommandResult, read_file, read_file_bytes, run_command, write_file }
 import ./helpers { header }
@@ -33,6 +34,7 @@ fn play(name: Str, number: Int) -> u8 {
     "mended" => render(is_mended: true)
     "letter" | "flat" | "parcel" => printer(name, "", 0)
     "jam" | "empty" | "hang" | "miscount" | "greedy" => printer("letter", name, number)
+    "late" => sockets.ignore_signals([:term], () => printer("letter", name, number))
     "chat" => {
       while tasks.sleep(10s) is :woke { io.write_stdout("ready\n") }
       0
@@ -63,7 +65,7 @@ fn printer(name: Str, trouble: Str, troubled_piece: Int) -> u8 {
 
     io.append_lines("paper/{name}", "{id} {sides.replace("\u{c}", ",")}\n")
     for sheet in 1..=sheets {
-      _ = tasks.sleep(if now == "hang" { 24h } else { 1s })
+      _ = tasks.sleep(if now == "hang" { 24h } else if now == "late" { 10s } else { 1s })
       io.write_stdout("sheet {id} {sheet}\n")
       if now is "jam" | "greedy" { return 1 }
     }

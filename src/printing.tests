@@ -60,6 +60,28 @@ test "a slow printer isn't stopped while it makes progress" with scenarios {
   })
 }
 
+test "a printer that finishes its piece as it's being stopped is given no other" with scenarios {
+  scene(() => {
+    new_job(["2", "2", "2"])
+    _ = print(letter: "late:2", options: "--printer-timeout 9s")
+    expect paper("letter") == ["H1", "H2"]
+    expect statuses() == "confirmed confirmed withheld"
+  })
+}
+
+test "a printer isn't blamed for the time that the run was suspended" with scenarios {
+  scene(() => {
+    new_job(["2", "2", "2"])
+    run = start_command(print_command())
+    wait(1500ms)
+    run.signal(:stop)
+    wait(10m)
+    run.signal(:cont)
+    _ = run.wait_for_exit(1m)
+    expect statuses() == "confirmed confirmed confirmed" and run.stderr() == ""
+  })
+}
+
 test "a piece that's changed in the spool is withheld, and the rest go on" with scenarios {
   scene(() => {
     new_job(["12", "2", "2"])
