@@ -82,6 +82,31 @@ test "a printer isn't blamed for the time that the run was suspended" with scena
   })
 }
 
+test "whenever a printer times out, just the pieces that it never got are withheld" with scenarios {
+  seconds = each(1..=12)
+  scene(() => {
+    new_job(["2", "2", "2"])
+    _ = print(letter: "late:2", options: "--printer-timeout {seconds}s")
+    expect rows().filter(row => row.status != "withheld").map(row => row.household)
+      == paper("letter")
+  })
+}
+
+test "whenever a run is suspended, only a printer that's stuck times out" with scenarios {
+  pause_at = 700ms * each(1..=9)
+  scene(() => {
+    new_job(["2", "2", "2", "14"])
+    run = start_command(print_command(letter: "hang:2", options: "--printer-timeout 5s"))
+    wait(pause_at)
+    run.signal(:stop)
+    wait(1m)
+    run.signal(:cont)
+    expect run.wait_for_exit(10s) == 1
+    expect statuses() == "confirmed uncertain withheld confirmed"
+    expect notes()[2] == "the letter printer took too long" and not run.stderr().contains("flat")
+  })
+}
+
 test "a piece that's changed in the spool is withheld, and the rest go on" with scenarios {
   scene(() => {
     new_job(["12", "2", "2"])
