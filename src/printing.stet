@@ -20,9 +20,18 @@ pub data Options { commands: List<Text>, tray_sheets: Count, window: Count, time
 // How long a printer has between SIGTERM and SIGKILL.
 const grace = 3s
 
+// The loop wakes at least this often. If a round takes longer, this program was suspended or held
+// up, and the printers may have been waiting for it.
+const tick = 1s
+
 // One envelope's printer, and the tray that it's filling. A run never adds to an earlier run's
 // tray, which may have left the room.
-type Lane { printer: Printer, tray: Size? = none }
+type Lane {
+  printer: Printer,
+  tray: Size? = none,
+  // How long it has to make progress, or none if it isn't running or is being stopped.
+  time_left: Duration? = none,
+}
 
 type Floor { options: Options, spool: Spool, lanes: List<Lane>, processes: Children<Envelope> }
 
@@ -43,15 +52,21 @@ pub fn print_all(
   // The window limits what's queued for a printer.
   var floor = Floor { options, spool, lanes, processes: Children.new(system.no_limit) }
   floor.start_printers()
-  var first_signal: SignalKind? = none
+  var first_signal: SignalKind? = none, round_began = Clock.monotonic()
   while not floor.processes.is_empty() {
-    (_, signal) = tasks.race(() => floor.processes.wait(), () => signals.next())
+    wait = floor.lanes.map(lane => min(lane.time_left else tick, tick)).min() else tick
+    (_, signal) = tasks.race(() => floor.processes.wait(), () => signals.next(wait))
+    now = Clock.monotonic()
+    floor.pass_time(min(now - round_began, tick))
+    round_began = now
+
     if signal is not none {
       if first_signal is none { floor.wind_down(edit job) } else { floor.stop_printers() }
       first_signal = first_signal else signal
     }
 
     while floor.processes.next() is some(news) { floor.handle(edit job, news) }
+    floor.stop_overdue(edit job)
     floor.feed(edit job)
   }
 
@@ -67,9 +82,11 @@ fn Floor.start_printers(edit self) {
       output: :pipe,
     })
 
-    if not @processes.add(envelope, started, @options.timeout, exec.StopOptions { grace }) {
+    if not @processes.add(envelope, started, stop: exec.StopOptions { grace }) {
       panic("each envelope has one printer")
     }
+
+    @lanes[Int(envelope)].time_left = @options.timeout
   }
 }
 
@@ -80,13 +97,38 @@ fn Floor.wind_down(edit self, edit job: Job) {
 }
 
 fn Floor.stop_printers(edit self) {
-  for envelope in Envelope.all { @processes.stop(envelope) }
+  for envelope in Envelope.all { @stop(envelope) }
+}
+
+// Withhold its waiting pieces first, since it may ask for more before it ends.
+fn Floor.stop(edit self, envelope: Envelope) {
+  @processes.stop(envelope)
+  @lanes[Int(envelope)].time_left = none
+}
+
+fn Floor.pass_time(edit self, time: Duration) {
+  for edit lane in @lanes { lane.time_left = lane.time_left.map(left => left - time) }
+}
+
+fn Floor.renew_time(edit self, envelope: Envelope) {
+  if edit @lanes[Int(envelope)].time_left is some(left) { left = @options.timeout }
+}
+
+// Call this after hearing the round's news, which may be the progress that a printer owed.
+fn Floor.stop_overdue(edit self, edit job: Job) {
+  for envelope in Envelope.all {
+    if @lanes[Int(envelope)].time_left is some(left) and left <= 0s {
+      @give_up(edit job, envelope, "took too long")
+      @stop(envelope)
+    }
+  }
 }
 
 fn Floor.handle(edit self, edit job: Job, take news: children.Event<Envelope>) {
   match take news {
     :output(envelope, output) => @hear(edit job, envelope, output)
     :exited(envelope, result) => {
+      @lanes[Int(envelope)].time_left = none
       ending = pieces.describe_end(result)
       if result.status is not :exited(0) or @lanes[Int(envelope)].printer.has_waiting() {
         @give_up(edit job, envelope, ending)
@@ -100,13 +142,13 @@ fn Floor.hear(edit self, edit job: Job, envelope: Envelope, take output: List<u8
   var events = List<Event>()
   @lanes[Int(envelope)].printer.hear(output, edit events) catch fault {
     @give_up(edit job, envelope, fault.problem)
-    @processes.stop(envelope)
+    @stop(envelope)
   }
 
   for event in events { job.record(event) }
 
   // Only progress earns more time, so a printer can't hold the run up by chatting.
-  if not events.is_empty() { @processes.set_time_limit(envelope, @options.timeout) }
+  if not events.is_empty() { @renew_time(envelope) }
 }
 
 // What the printer was sent and hasn't confirmed is already uncertain, and stays so.
@@ -175,7 +217,7 @@ fn Floor.send(edit self, job: Job, take dispatch: Dispatch) {
   envelope = envelope_for(dispatch.piece.extent.sheets)
   frame = printer.frame(dispatch.piece, trays.number(dispatch.tray), dispatch.sides)
   match @processes.send(envelope, frame) {
-    :queued => @processes.set_time_limit(envelope, @options.timeout)
+    :queued => @renew_time(envelope)
     :closed => {}  // It has stopped reading, so it will exit or time out.
     :full => panic("a printer's queue has no limit")
   }
