@@ -41,6 +41,23 @@ test "a second signal stops a printer that's stuck" with scenarios {
   })
 }
 
+test "closing the terminal lets the printer finish its piece" with scenarios {
+  scene(() => {
+    new_job(["2", "12", "2"])
+    run = start_command(print_command())
+    wait(4s)
+
+    // The shell passes the hangup on, and the kernel sends another when the shell exits.
+    for _ in 0..2 {
+      run.signal(:hup)
+      wait(10ms)
+    }
+
+    expect run.wait_for_exit(10s) == 129
+    expect statuses() == "confirmed confirmed withheld"
+  })
+}
+
 test "a kill leaves no stale reprint list, and report writes a true one" with scenarios {
   scene(() => {
     new_job(["2", "12", "2"])
