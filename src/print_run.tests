@@ -58,6 +58,22 @@ test "closing the terminal lets the printer finish its piece" with scenarios {
   })
 }
 
+test "only a second signal that someone meant cuts a piece short" with scenarios {
+  first: SignalKind = each(:int, :term, :hup)
+  second: SignalKind = each(:int, :term, :hup)
+  scene(() => {
+    new_job(["2", "12", "2"])
+    run = start_command(print_command())
+    wait(4s)
+    run.signal(first)
+    wait(10ms)
+    run.signal(second)
+    expect run.wait_for_exit(10s) is not none
+    expect statuses()
+      == "confirmed {if second is :hup { "confirmed" } else { "uncertain" }} withheld"
+  })
+}
+
 test "a kill leaves no stale reprint list, and report writes a true one" with scenarios {
   scene(() => {
     new_job(["2", "12", "2"])
