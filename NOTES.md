@@ -25,6 +25,7 @@ SPEC.md is a brief, so these were decided without the owner.
 - A piece is never split, so one that's too thick for an empty tray is withheld.
 - A piece that doesn't fit starts the next tray, and so does each run. Trays are numbered across all three printers, as they're started.
 - Printing begins once all rendering has ended. A signal before then discards the renderings.
+- SIGTERM acts as Ctrl-C does. So does a hangup, but it never counts as the second signal, which stops the printers.
 - A printer that stops isn't started again in that run. What it had confirmed stays confirmed, whatever its exit code.
 - A printer that has timed out is sent nothing more, but may still confirm what it has in the 3 s before it's killed.
 - A suspension, as by Ctrl-Z, counts as at most a second against `--printer-timeout`. It counts in full against `--render-timeout`, so the households that were being rendered may go on the reprint list.

@@ -60,9 +60,14 @@ pub fn print_all(
     floor.pass_time(min(now - round_began, tick))
     round_began = now
 
-    if signal is not none {
-      if first_signal is none { floor.wind_down(edit job) } else { floor.stop_printers() }
-      first_signal = first_signal else signal
+    if signal is some(kind) {
+      if first_signal is none {
+        first_signal = kind
+        floor.wind_down(edit job)
+      } else if kind is not :hup {
+        // A terminal that closes sends two hangups, and nobody means the second.
+        floor.stop_printers()
+      }
     }
 
     while floor.processes.next() is some(news) { floor.handle(edit job, news) }
