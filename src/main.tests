@@ -96,3 +96,10 @@ test "a finished job isn't printed again from an older copy of its journal" with
     )
   })
 }
+
+test "the largest window is as good as none" with scenarios {
+  scene(() => {
+    new_job(["2"])
+    expect print(options: "--window {Int.max_value()}").exit_code == 0
+  })
+}
