@@ -103,3 +103,12 @@ test "the largest window is as good as none" with scenarios {
     expect print(options: "--window {Int.max_value()}").exit_code == 0
   })
 }
+
+test "every count that print accepts works, up to the largest" with scenarios {
+  option: Str = each("tray-sheets", "jobs", "window", "max-statement-bytes")
+  count = each(100, 1 << 32, (1 << 56) + 1, Int.max_value())
+  scene(() => {
+    new_job(["2", "2"])
+    expect print(options: "--{option} {count}").exit_code == 0
+  })
+}
