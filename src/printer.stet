@@ -1,6 +1,7 @@
 // Our side of the conversation with one printer, without any input or output.
 import streams
 import ./ledger { Event }
+import ./pieces { Count }
 import ./spool { Spooled }
 
 // The printer said something that it shouldn't have. `problem` follows the words "the printer".
@@ -10,7 +11,7 @@ type Message = ready | sheet(id: Text, sheets: Int) | done(id: Text, sheets: Int
 
 pub type Printer {
   // The most pieces that may be unconfirmed at once, and so the most that a stop leaves uncertain.
-  window: Size,
+  window: Count,
   waiting: Deque<Spooled>,
   unconfirmed: Deque<Spooled> = Deque(),
   // How many more pieces it has asked for.
@@ -25,7 +26,7 @@ pub type Printer {
 // This is more than any message needs besides its household's id.
 const message_bytes = 256
 
-pub fn Printer.new(pieces: [Spooled], window: Size) -> Printer {
+pub fn Printer.new(pieces: [Spooled], window: Count) -> Printer {
   var waiting = Deque<Spooled>(), longest_id = 0
   for piece in pieces {
     waiting.push_back(piece)
