@@ -44,7 +44,8 @@ spec fn is_whole(account: Id, run: exec.RunResult) -> Bool {
   run.status is :exited(0)
     and run.complete
     and not pages.is_empty()
-    and run.unchecked_output[pages.size..] == sign_off(account, ends_in(pages)).bytes
+    and run.unchecked_output[pages.size..]
+      == "end " + account + " " + signed_decimal(ends_in(pages)) + "\n"
 }
 
 // `runs` has one renderer's result for each member, in the same order.
