@@ -84,7 +84,8 @@ Proved, for calls that don't panic:
 - **Statuses.** The ledger has one status for each household, and a confirmed or uncertain one is in
   exactly one tray. Only a withheld household can be sent. It's withheld again only by `settle …
   destroyed`, and confirmed only by `settle … found` or by a printer's message that names its oldest
-  unconfirmed piece and that piece's sheets. Parsing a printer's lines is only tested.
+  unconfirmed piece and that piece's sheets. Parsing a printer's lines, keeping its pieces in the
+  order they were sent, and that a confirmation then takes effect, are only tested.
 - **Sending.** A piece is sent at most once for each time that it leaves the reprint list, and only
   once the synced journal has it as uncertain, and would without its last line. It goes to the
   printer for its envelope, with the id, tray number and sheet count that the ledger has, and with
@@ -105,11 +106,11 @@ Checked at run time: a spooled piece has the hash that it was saved with, and th
 that it's recorded for. Each line of the journal has its checksum and number. The ledger accepts
 every event that's recorded, and a job isn't committed again after a write has failed.
 
-Only tested: timeouts, signals, the spool's privacy and the demo commands. Simulated kills, power
-cuts, disk faults and two runs at once never print a piece twice. The scripts in test/ run real
-processes, and compare the lists and tickets with the demo printer's paper.
+Only tested: timeouts, signals, a full disk, the spool's privacy and the demo commands. Simulated
+kills, power cuts, disk faults and two runs at once never print a piece twice. The scripts in test/
+run real processes, and compare the lists and tickets with the demo printer's paper.
 
-Not covered: restoring an older copy of the whole job folder, or losing lines that a killed run wrote
-before they've been reported. A piece that was sent can then be put on the reprint list.
+Not covered: restoring an older copy of the whole job folder, or a journal that loses lines between a
+crash and the next report. A piece that was sent can then be printed again.
 
-With the demo commands on four cores, 20,000 households (280,000 pages) took 28 to 40 s and 26 MB.
+With the demo commands on four cores, 20,000 households (280,000 pages) took about a minute and 26 MB.
