@@ -46,6 +46,7 @@ test "opening a job that's closed leaves its journal as it is" {
 }
 
 test "a journal that's cut short anywhere gives what was reported, or is refused and left alone" {
+  run_as_written()  // Shorter tests here and in journal.tests are rerun with damaged inputs.
   new_job()
   reported = report_after(sending + [:changed(0, :confirmed)])
   whole = io.read("job/journal")
