@@ -1,23 +1,32 @@
 # Notes
 
 ## Open questions
-SPEC.md is a brief, so these were decided without the owner.
-- **Must rule 5 survive a restored backup?** Here it survives a journal that has lost reported lines, but not an older copy of the whole job folder, or the loss of a killed run's lines before the next report. Those pieces are printed again. The first needs a record outside the folder, and the second would take two more syncs for each send.
-- **What counts as withheld?** Here, any household of which nothing is on paper: its rendering failed, it's too thick for a tray, or its printer stopped before asking for it. The reprint list is exactly those.
-- **Should one failed statement hold back the household's others?** Here it does, so that a household gets one envelope.
-- **How does an uncertain piece ever get resolved?** Here, a person looks for it, and says that it was found whole or has been destroyed.
-- **Which envelopes are there?** Here, a letter for up to 6 sheets, a flat for up to 50, and a parcel for the rest. Sheets are printed on both sides.
-- **What is postal order?** Here, ZIP code, then address, then household. There are no carrier routes, and a tray may hold several ZIP codes.
+These were decided without the owner.
+- **Which tray is "the first" that `mail` refuses?** Here, the first on the command line, and not the one with the lowest number.
+- **Must a pull be possible while `print` runs?** Here it's refused, like any second command on a busy job. Stop the run with Ctrl-C, or pull when it has ended, which holds the tray.
 
 ## Rules that must always hold
 1. Nobody gets a page of another household's statement.
 2. Nobody gets part of a statement, or an envelope that lacks one of their household's statements.
 3. No tray holds more sheets than its limit.
 4. Every household is listed exactly once, as confirmed, withheld or uncertain, and confirmed only on the word of its printer or of a person.
-5. A piece that may be on paper is never printed again unless a person says it was destroyed, even after a kill or a power cut.
+5. A piece that may be on paper is never printed again unless a person says that it, or its tray, was destroyed, even after a kill or a power cut.
 6. Each piece goes to the printer for its envelope, and each tray is in postal order.
+7. A tray is mailed only when every piece in it is confirmed and none is pulled. From then on it never changes, and none of its households is printed again.
+8. Nothing of a pulled household goes to a printer until it's released.
+9. `settle`, `scrap`, `pull`, `release` and `mail` each take effect whole or not at all, even after a kill or a power cut. A refusal changes nothing.
+10. A tray's number is never reused.
+
+The owner has accepted two limits on these, which README.md must keep telling users: they don't survive an older copy of the whole job folder, or the loss of a killed command's journal lines before the next report. There's to be no record outside the folder, and no more syncs for each send.
 
 ## Other rules
+- A household is withheld if nothing of it is on paper: its rendering failed, it's too thick for a tray, its printer stopped before asking for it, or its piece was destroyed. The reprint list is exactly those that aren't pulled.
+- One failed statement holds back the household's others, so that it gets one envelope.
+- Postal order is ZIP code, then address, then household. There are no carrier routes, and a tray may hold several ZIP codes.
+- A pull's reason is kept as it's typed, even if it's only spaces. Control characters are Unicode's, so they include tabs and U+0080 to U+009F.
+- In households.csv, a reason gets a `'` before anything that a spreadsheet could run as a formula, as any other note does.
+- A pulled piece that's uncertain keeps its printer's count on its ticket and in its "Look for" line. A released household has the note that it would have had with no pull.
+- The counts in "Pulled" and "Mailed" have commas from 1,000 up, as in "Destroyed besides".
 - The whole customer file is refused if a cell is bad, an account is listed twice, or a household has two addresses.
 - Ids are letters, digits and dashes, and a ZIP code looks like 02134 or 02134-1001. Ids and addresses are compared byte for byte.
 - A job's customers can't be changed, and `new` refuses a folder that has any of a job's files. Two jobs know nothing of each other.
@@ -36,4 +45,4 @@ SPEC.md is a brief, so these were decided without the owner.
 - A second command on a busy job exits with 2 at once.
 - A journal's last line is dropped, with a warning, if it's damaged, as a crash may leave it. Damage before that makes every command refuse the job.
 - A job with no JOB/lines-reported, such as one from an earlier version, is taken at its journal's word. If that file is damaged, every command refuses the job.
-- The journal ends with an empty record before any piece is sent or any report is written, so nothing that was sent or reported is lost with its last line. After a crash, the next command adds that record, even `report`.
+- The journal ends with an empty record before any piece is sent or any report is written, so nothing that was sent or reported is lost with its last line. After a crash, the next command adds that record, even `report` or one that's then refused.
