@@ -28,7 +28,7 @@ pub type Change =
   | confirmed
   | settled(Finding)
 
-// What a person says of an uncertain piece.
+// What a person says of a piece. Only an uncertain one can be found.
 pub type Finding = found | destroyed
 
 // The event can't follow the earlier ones.
@@ -69,7 +69,8 @@ fn next_fate(fate: Fate, change: Change) -> Fate? {
     (:uncertain(placement, earlier), :sheets_reported(sheets))
       if earlier < sheets <= placement.extent.sheets => :uncertain(placement, sheets)
     (:uncertain(placement, _), :confirmed | :settled(:found)) => :confirmed(placement)
-    (:uncertain(placement, _), :settled(:destroyed)) => :withheld("destroyed", placement.extent)
+    (:uncertain(placement, _) | :confirmed(placement), :settled(:destroyed)) =>
+      :withheld("destroyed", placement.extent)
     else => none
   }
 }
@@ -79,21 +80,22 @@ pub fn Ledger.apply(edit self, event: Event) {
   claim @households == old @households
 
   // Only a withheld household can be sent, and it's withheld again only if a person says that its
-  // uncertain piece was destroyed.
+  // piece was destroyed.
   claim if succeeds and event is :changed(household, :sent(_)) {
     (old @fates)[household] is :withheld(_, _) and @fates[household] is :uncertain(_, _)
   }
 
   claim every household, was in old @fates {
     if @fates[household] is :withheld(_, _) and was is not :withheld(_, _) {
-      was is :uncertain(_, _) and event == :changed(household, :settled(:destroyed))
+      event == :changed(household, :settled(:destroyed))
     }
   }
 
-  // A household is confirmed only by its printer or a person, after it was sent, and then stays so.
+  // A household is confirmed only by its printer or a person, after it was sent. It stays so until
+  // its piece is destroyed.
   claim every household, was in old @fates {
     if was is :confirmed(_) {
-      @fates[household] == was
+      @fates[household] == was or @fates[household] is :withheld(_, _)
     } else if @fates[household] is :confirmed(_) {
       was is :uncertain(_, _)
         and event is :changed(named, :confirmed | :settled(:found))

@@ -30,7 +30,7 @@ data Mailroom { command: Command }
 type Command =
   | new(job: cli.File, customers: cli.FileOrDash)  // start a job from a file of customers
   | print(job: cli.File, print_run.Options)        // render and print every withheld household
-  // say that an uncertain piece was `found` or `destroyed`
+  // say that an uncertain piece was `found`, or that any piece was `destroyed`
   | settle(job: cli.File, household: Text, finding: Finding)
   | report(job: cli.File)  // write the job's lists and tickets again, as after a crash
   | demo_customers(demo_customers.Options)  // print a file of made-up customers
@@ -66,8 +66,9 @@ fn settle(folder: Path, id: Str, finding: Finding) -> u8 {
   var job = Job.open(folder)
   household = job.ledger.households.find_where(candidate => candidate.id == id)
     else fail error.other("the job has no household {id}")
-  if job.ledger.fates[household] is not :uncertain(_, _) {
-    fail error.other("household {id} isn't uncertain")
+  match (job.ledger.fates[household], finding) {
+    (:uncertain(_, _), _) | (:confirmed(_), :destroyed) => {}
+    else => fail error.other("household {id} isn't uncertain")
   }
 
   job.remove_reports()

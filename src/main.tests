@@ -1,6 +1,6 @@
 // These tests run the real main on a simulated machine.
 import server/scenarios { CommandResult, read_file, run_command, write_file }
-import ./fakes { damage_journal, new_job, paper, print, scene, statuses }
+import ./fakes { damage_journal, new_job, paper, print, rows, scene, statuses }
 import ./helpers { header }
 
 test "made-up customers are valid, and a seed repeats them" with scenarios {
@@ -44,7 +44,7 @@ test "an uncertain piece that's found is confirmed" with scenarios {
   scene(() => {
     new_job(["2", "2"])
     _ = print(letter: "jam:2")
-    expect run_command("settle job H1 destroyed") == refusal("household H1 isn't uncertain")
+    expect run_command("settle job H1 found") == refusal("household H1 isn't uncertain")
     expect run_command("settle job H9 found") == refusal("the job has no household H9")
     expect run_command("settle job H2 found").exit_code == 0
     expect read_file("job/tickets.txt")?.contains("2 of 500 sheets\nREADY TO MAIL") == true
@@ -59,11 +59,25 @@ test "an uncertain piece that's destroyed leaves its tray, and is printed again"
     expect run_command("settle job H2 destroyed").exit_code == 1
     expect statuses() == "confirmed withheld"
     expect read_file("job/tickets.txt")?.contains("H2") == false
+    expect run_command("settle job H2 destroyed") == refusal("household H2 isn't uncertain")
 
     result = print()
     expect result.exit_code == 0 and paper("letter") == ["H1", "H2", "H2"]
     expect result.stdout.ends_with("Destroyed besides: 1 piece, of 5 pages.\n")
-    expect run_command("settle job H2 destroyed") == refusal("household H2 isn't uncertain")
+  })
+}
+
+test "a confirmed piece that's destroyed is printed again, into a new tray" with scenarios {
+  scene(() => {
+    new_job(["2", "5"])
+    expect print().exit_code == 0
+    result = run_command("settle job H2 destroyed")
+    expect result.exit_code == 1 and statuses() == "confirmed withheld"
+    expect result.stdout.ends_with("Destroyed besides: 1 piece, of 5 pages.\n")
+    expect read_file("job/tickets.txt")?.contains("1 piece, 1 of 500 sheets\nREADY") == true
+
+    expect print().exit_code == 0 and paper("letter") == ["H1", "H2", "H2"]
+    expect rows().filter_map(row => row.tray) == [1, 2]
   })
 }
 
