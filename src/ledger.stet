@@ -19,7 +19,10 @@ pub fn Fate.placement(self) -> Placement? {
   }
 }
 
-pub type Event = tray_started(Envelope, limit: Count) | changed(household: Size, Change)
+pub type Event =
+  | tray_started(Envelope, limit: Count)
+  | changed(household: Size, Change)
+  | scrapped(tray: Size)
 
 pub type Change =
   | withheld(reason: Text, rendered: Extent?)
@@ -80,7 +83,7 @@ pub fn Ledger.apply(edit self, event: Event) {
   claim @households == old @households
 
   // Only a withheld household can be sent, and it's withheld again only if a person says that its
-  // piece was destroyed.
+  // piece or its tray was destroyed.
   claim if succeeds and event is :changed(household, :sent(_)) {
     (old @fates)[household] is :withheld(_, _) and @fates[household] is :uncertain(_, _)
   }
@@ -88,6 +91,7 @@ pub fn Ledger.apply(edit self, event: Event) {
   claim every household, was in old @fates {
     if @fates[household] is :withheld(_, _) and was is not :withheld(_, _) {
       event == :changed(household, :settled(:destroyed))
+        or (event is :scrapped(tray) and was.placement()?.tray == tray)
     }
   }
 
@@ -105,25 +109,46 @@ pub fn Ledger.apply(edit self, event: Event) {
     }
   }
 
+  // A tray keeps its position, and so its number, even once it's empty.
+  claim @trays.size == (old @trays).size + if event is :tray_started(_, _) { 1 } else { 0 }
+
+  // A scrapped tray loses all of its pieces, and each counts as destroyed.
+  claim if succeeds and event is :scrapped(tray) {
+    @trays[tray].slots.is_empty()
+      and @destroyed == old @destroyed + (old @trays)[tray].slots.map(slot => slot.extent)
+  }
+
   match event {
     :tray_started(envelope, limit) => @trays.push(Tray.new(envelope, limit))
-    :changed(household, change) => {
-      fate = @fates.get(household) else fail Impossible {}
-      next = next_fate(fate, change) else fail Impossible {}
-      if change is :sent(placement) {
-        slot = Slot { household, extent: placement.extent }
-        edit tray = @trays.get(placement.tray) else fail Impossible {}
-        if not tray.accepts(slot) { fail Impossible {} }
-        tray.add(slot)
-      }
+    :changed(household, change) => @change_fate(household, change)
+    :scrapped(tray) => @scrap(tray)
+  }
+}
 
-      if change is :settled(:destroyed) and fate.placement() is some(placement) {
-        @trays[placement.tray].take_out(household)
-        @destroyed.push(placement.extent)
-      }
+fn Ledger.change_fate(edit self, household: Size, change: Change) {
+  fate = @fates.get(household) else fail Impossible {}
+  next = next_fate(fate, change) else fail Impossible {}
+  if change is :sent(placement) {
+    slot = Slot { household, extent: placement.extent }
+    edit tray = @trays.get(placement.tray) else fail Impossible {}
+    if not tray.accepts(slot) { fail Impossible {} }
+    tray.add(slot)
+  }
 
-      @fates[household] = next
-    }
+  if change is :settled(:destroyed) and fate.placement() is some(placement) {
+    @trays[placement.tray].take_out(household)
+    @destroyed.push(placement.extent)
+  }
+
+  @fates[household] = next
+}
+
+fn Ledger.scrap(edit self, at: Size) {
+  edit tray = @trays.get(at) else fail Impossible {}
+  slots = tray.take_all()
+  for slot in slots {
+    @fates[slot.household] = :withheld("destroyed", slot.extent)
+    @destroyed.push(slot.extent)
   }
 }
 

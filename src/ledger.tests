@@ -30,6 +30,7 @@ test "an event that can't follow the earlier ones is refused" {
     :changed(1, :settled(:found)),
     :changed(1, :settled(:destroyed)),
     :changed(1, :sent(Placement { ..two_sheets, tray: 1 })),
+    :scrapped(1),
   )
   expect after([sent(0), event]) fails Impossible {}
 }

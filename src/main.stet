@@ -10,11 +10,12 @@ import ./demo/printer as demo_printer
 import ./demo/renderer as demo_renderer
 import ./households
 import ./job { Job }
-import ./ledger { Finding }
+import ./ledger { Event, Finding, Ledger }
 import ./print_run
 import ./printer
 import ./printing
 import ./reports
+import ./trays
 
 // Nothing reaches a printer except through the function that needs the journal to be sealed.
 claim never uses children.Children.send except [printing.Floor.send]
@@ -32,6 +33,7 @@ type Command =
   | print(job: cli.File, print_run.Options)        // render and print every withheld household
   // say that an uncertain piece was `found`, or that any piece was `destroyed`
   | settle(job: cli.File, household: Text, finding: Finding)
+  | scrap(job: cli.File, tray: Text)  // say that every piece in a tray was destroyed
   | report(job: cli.File)  // write the job's lists and tickets again, as after a crash
   | demo_customers(demo_customers.Options)  // print a file of made-up customers
   | demo_renderer(demo_renderer.Options)  // act as a renderer of made-up statements
@@ -64,15 +66,41 @@ fn settle(folder: Path, id: Str, finding: Finding) -> u8 {
   }
 
   var job = Job.open(folder)
-  household = job.ledger.households.find_where(candidate => candidate.id == id)
-    else fail error.other("the job has no household {id}")
+  household = find_household(job.ledger, id)
   match (job.ledger.fates[household], finding) {
     (:uncertain(_, _), _) | (:confirmed(_), :destroyed) => {}
     else => fail error.other("household {id} isn't uncertain")
   }
 
+  record_and_report(edit job, [:changed(household, :settled(finding))])
+}
+
+fn scrap(folder: Path, number: Str) -> u8 {
+  claim before Job.record(_, event) { event is :scrapped(at) and number.to_int() == at + 1 }
+
+  var job = Job.open(folder)
+  tray = find_tray(job.ledger, number)
+  record_and_report(edit job, [:scrapped(tray)])
+}
+
+fn find_household(ledger: Ledger, id: Str) -> Size {
+  ledger.households.find_where(candidate => candidate.id == id)
+    else fail error.other("the job has no household {id}")
+}
+
+// Returns the position of a tray that has pieces.
+fn find_tray(ledger: Ledger, number: Str) -> Size {
+  parsed = number.to_int() else fail error.other("the job has no tray {number}")
+  if not 1 <= parsed <= ledger.trays.size { fail error.other("the job has no tray {parsed}") }
+  at = trays.position(parsed)
+  if ledger.trays[at].slots.is_empty() { fail error.other("tray {parsed} is empty") }
+  at
+}
+
+// The events go in one record of the journal, so a crash keeps all of them or none.
+fn record_and_report(edit job: Job, events: [Event]) -> u8 {
   job.remove_reports()
-  job.record(:changed(household, :settled(finding)))
+  for event in events { job.record(event) }
   job.seal()
   report(job)
 }
@@ -90,9 +118,10 @@ fn report(job: Job) -> u8 {
 }
 
 fn run(command: Command) -> u8 {
-  // Only the settle command says that a piece was found or destroyed, and it says nothing else.
+  // What only a person can say is recorded by just the command for it, which records nothing else.
   claim before Job.record(_, event) {
     (event is :changed(_, :settled(_))) == (command is :settle(_, _, _))
+      and (event is :scrapped(_)) == (command is :scrap(_, _))
   }
 
   // Any other confirmation is one that a printer's message amounted to.
@@ -104,6 +133,7 @@ fn run(command: Command) -> u8 {
     :new(folder, customers) => start_job(folder.path(), customers.path())
     :print(folder, options) => return print_job(folder.path(), options)
     :settle(folder, household, finding) => return settle(folder.path(), household, finding)
+    :scrap(folder, tray) => return scrap(folder.path(), tray)
     :report(folder) => return report(Job.open(folder.path()))
     :demo_customers(options) => demo_customers.print(options)
     :demo_renderer(options) => return demo_renderer.render(options)

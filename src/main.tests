@@ -126,3 +126,41 @@ test "every count that print accepts works, up to the largest" with scenarios {
     expect print(options: "--{option} {count}").exit_code == 0
   })
 }
+
+// The command has to say why, and leave every file of the job as it was.
+fn expect_refusal(command: Str, message: Str) {
+  before = job_files()
+  expect run_command(command) == refusal(message)
+  expect job_files() == before
+}
+
+fn job_files() -> List<Text?> {
+  job.Entry.all.map(entry => read_file("job/{entry.file_name}"))
+}
+
+test "a scrapped tray's pieces are all printed again, and its number isn't reused" with scenarios {
+  scene(() => {
+    new_job(["2", "2", "1", "2"])
+    _ = print(letter: "jam:4", options: "--tray-sheets 2")
+    expect statuses() == "confirmed confirmed confirmed uncertain"
+
+    result = run_command("scrap job 2")
+    expect result.exit_code == 1 and statuses() == "confirmed confirmed withheld withheld"
+    expect result.stdout.ends_with("Destroyed besides: 2 pieces, of 3 pages.\n")
+    expect read_file("job/tickets.txt")?.contains("TRAY 2") == false
+    expect_refusal("scrap job 2", "tray 2 is empty")
+
+    expect print().exit_code == 0 and paper("letter") == ["H1", "H2", "H3", "H4", "H3", "H4"]
+    expect rows().filter_map(row => row.tray) == [1, 1, 3, 3]
+  })
+}
+
+test "an unknown tray is refused" with scenarios {
+  scene(() => {
+    new_job(["2"])
+    _ = print()
+    for number in ["0", "2", "-1", "H1", "-9223372036854775808", "99999999999999999999"] {
+      expect_refusal("scrap job {number}", "the job has no tray {number}")
+    }
+  })
+}

@@ -19,6 +19,8 @@ pub type Tray {
 // The number that printers and people know a tray by, given its position in the job.
 pub fn number(position: Size) -> Int { position + 1 }
 
+pub fn position(number: Int) -> Size { number - 1 }
+
 pub fn Tray.new(envelope: Envelope, limit: Count) -> Tray { Tray { envelope, limit } }
 
 pub fn Tray.accepts(self, slot: Slot) -> Bool {
@@ -38,4 +40,9 @@ pub fn Tray.add(edit self, slot: Slot) {
 pub fn Tray.take_out(edit self, household: Size) {
   @slots.retain(slot => slot.household != household)
   @sheets = @slots.sum(slot => slot.extent.sheets)
+}
+
+pub fn Tray.take_all(edit self) -> List<Slot> {
+  @sheets = 0
+  replace(edit @slots, [])
 }
