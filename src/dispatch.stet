@@ -12,10 +12,11 @@ pub unique type Dispatch {
 }
   claim @piece.matches(@sides)
 
-// The ledger has this very piece as uncertain, in this tray.
+// The ledger has this very piece as uncertain, in this tray, and its household isn't pulled.
 pub spec fn Dispatch.is_listed_in(self, ledger: Ledger) -> Bool {
   @piece.household < ledger.fates.size
     and ledger.households[@piece.household].id == @piece.id
+    and ledger.pulls[@piece.household] is none
     and ledger.fates[@piece.household] is :uncertain(placed, _)
     and placed == Placement { tray: @tray, extent: @piece.extent }
 }

@@ -23,6 +23,8 @@ pub type Event =
   | tray_started(Envelope, limit: Count)
   | changed(household: Size, Change)
   | scrapped(tray: Size)
+  | pulled(household: Size, Reason)
+  | released(household: Size)
 
 pub type Change =
   | withheld(reason: Text, rendered: Extent?)
@@ -34,17 +36,22 @@ pub type Change =
 // What a person says of a piece. Only an uncertain one can be found.
 pub type Finding = found | destroyed
 
+// Why a household was pulled. It goes on a line of a ticket.
+pub type Reason = Text where not it.is_empty() and not it.has_controls()
+
 // The event can't follow the earlier ones.
 pub data Impossible {}
 
 pub type Ledger {
   pub readonly households: List<Household>,
   pub readonly fates: List<Fate>,
+  // Each household's reason, if its mail is stopped.
+  pub readonly pulls: List<Reason?>,
   pub readonly trays: List<Tray> = [],
   // Pieces that were sent and then destroyed, whose paper is no longer in any tray.
   pub readonly destroyed: List<Extent> = [],
 }
-  claim @fates.size == @households.size
+  claim @fates.size == @households.size and @pulls.size == @households.size
 
   // The trays hold exactly the pieces that were sent, each in the one tray that its fate names.
   claim every household, fate in @fates {
@@ -62,8 +69,11 @@ pub type Ledger {
 
 pub fn Ledger.new(take households: List<Household>) -> Ledger {
   fates = List.filled(households.size, Fate.withheld("not rendered yet", none))
-  Ledger { households, fates }
+  pulls = List<Reason?>.filled(households.size, none)
+  Ledger { households, fates, pulls }
 }
+
+pub fn Ledger.is_pulled(self, household: Size) -> Bool { @pulls[household] is not none }
 
 fn next_fate(fate: Fate, change: Change) -> Fate? {
   match (fate, change) {
@@ -109,6 +119,22 @@ pub fn Ledger.apply(edit self, event: Event) {
     }
   }
 
+  // A pulled household isn't sent.
+  claim if succeeds and event is :changed(household, :sent(_)) { (old @pulls)[household] is none }
+
+  // A pull lasts until that household is pulled again or released, and changes no status.
+  claim if succeeds {
+    every household, was in old @pulls {
+      @pulls[household] == match event {
+        :pulled(named, reason) if named == household => some(reason)
+        :released(named) if named == household => none
+        else => was
+      }
+    }
+  }
+
+  claim if event is :pulled(_, _) | :released(_) { @fates == old @fates and @trays == old @trays }
+
   // A tray keeps its position, and so its number, even once it's empty.
   claim @trays.size == (old @trays).size + if event is :tray_started(_, _) { 1 } else { 0 }
 
@@ -122,6 +148,14 @@ pub fn Ledger.apply(edit self, event: Event) {
     :tray_started(envelope, limit) => @trays.push(Tray.new(envelope, limit))
     :changed(household, change) => @change_fate(household, change)
     :scrapped(tray) => @scrap(tray)
+    :pulled(household, reason) => {
+      if household >= @pulls.size { fail Impossible {} }
+      @pulls[household] = reason
+    }
+    :released(household) => {
+      if household >= @pulls.size or not @is_pulled(household) { fail Impossible {} }
+      @pulls[household] = none
+    }
   }
 }
 
@@ -129,6 +163,7 @@ fn Ledger.change_fate(edit self, household: Size, change: Change) {
   fate = @fates.get(household) else fail Impossible {}
   next = next_fate(fate, change) else fail Impossible {}
   if change is :sent(placement) {
+    if @is_pulled(household) { fail Impossible {} }
     slot = Slot { household, extent: placement.extent }
     edit tray = @trays.get(placement.tray) else fail Impossible {}
     if not tray.accepts(slot) { fail Impossible {} }
@@ -167,13 +202,14 @@ pub fn applied(ledger: Ledger, event: Event) -> Ledger? {
   next
 }
 
-// The households of which nothing is on paper, in postal order.
+// The households that aren't pulled and of which nothing is on paper, in postal order.
 pub fn Ledger.reprint_list(self) -> List<Size> {
-  claim result == range_list(0, @fates.size).filter(at => @fates[at] is :withheld(_, _))
+  claim result
+    == range_list(0, @fates.size).filter(at => @fates[at] is :withheld(_, _) and @pulls[at] is none)
 
   var list = List<Size>()
   for household, fate in @fates {
-    if fate is :withheld(_, _) { list.push(household) }
+    if fate is :withheld(_, _) and not @is_pulled(household) { list.push(household) }
   }
 
   list

@@ -31,6 +31,9 @@ test "an event that can't follow the earlier ones is refused" {
     :changed(1, :settled(:destroyed)),
     :changed(1, :sent(Placement { ..two_sheets, tray: 1 })),
     :scrapped(1),
+    :pulled(3, "moved"),
+    :released(0),
+    :released(3),
   )
   expect after([sent(0), event]) fails Impossible {}
 }
@@ -38,4 +41,9 @@ test "an event that can't follow the earlier ones is refused" {
 test "a piece isn't sent to a full tray, or out of order" {
   expect after([sent(0), sent(1), sent(2)]) fails Impossible {}
   expect after([sent(1), sent(0)]) fails Impossible {}
+}
+
+test "a pulled household can't be sent until it's released" {
+  expect after([:pulled(0, "moved"), sent(0)]) fails Impossible {}
+  expect after([:pulled(0, "moved"), :released(0), sent(0)]).reprint_list() == [1, 2]
 }

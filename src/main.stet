@@ -10,7 +10,7 @@ import ./demo/printer as demo_printer
 import ./demo/renderer as demo_renderer
 import ./households
 import ./job { Job }
-import ./ledger { Event, Finding, Ledger }
+import ./ledger { Event, Finding, Ledger, Reason }
 import ./print_run
 import ./printer
 import ./printing
@@ -30,10 +30,12 @@ data Mailroom { command: Command }
 
 type Command =
   | new(job: cli.File, customers: cli.FileOrDash)  // start a job from a file of customers
-  | print(job: cli.File, print_run.Options)        // render and print every withheld household
+  | print(job: cli.File, print_run.Options)        // render and print the reprint list
   // say that an uncertain piece was `found`, or that any piece was `destroyed`
   | settle(job: cli.File, household: Text, finding: Finding)
   | scrap(job: cli.File, tray: Text)  // say that every piece in a tray was destroyed
+  | pull(job: cli.File, household: Text, reason: cli.AnyText)  // stop a household's mail
+  | release(job: cli.File, household: Text)  // lift a household's pull
   | report(job: cli.File)  // write the job's lists and tickets again, as after a crash
   | demo_customers(demo_customers.Options)  // print a file of made-up customers
   | demo_renderer(demo_renderer.Options)  // act as a renderer of made-up statements
@@ -83,6 +85,29 @@ fn scrap(folder: Path, number: Str) -> u8 {
   record_and_report(edit job, [:scrapped(tray)])
 }
 
+fn pull(folder: Path, id: Str, text: Str) -> u8 {
+  claim before Job.record(changing, event) {
+    event is :pulled(at, said) and said == text and changing.ledger.households.get(at)?.id == id
+  }
+
+  reason =
+    Reason.of(text) else fail error.other("a reason can't be empty, or have a control character")
+  var job = Job.open(folder)
+  household = find_household(job.ledger, id)
+  record_and_report(edit job, [:pulled(household, reason)])
+}
+
+fn release(folder: Path, id: Str) -> u8 {
+  claim before Job.record(changing, event) {
+    event is :released(at) and changing.ledger.households.get(at)?.id == id
+  }
+
+  var job = Job.open(folder)
+  household = find_household(job.ledger, id)
+  if not job.ledger.is_pulled(household) { fail error.other("household {id} isn't pulled") }
+  record_and_report(edit job, [:released(household)])
+}
+
 fn find_household(ledger: Ledger, id: Str) -> Size {
   ledger.households.find_where(candidate => candidate.id == id)
     else fail error.other("the job has no household {id}")
@@ -105,16 +130,23 @@ fn record_and_report(edit job: Job, events: [Event]) -> u8 {
   report(job)
 }
 
-// Returns the exit code, which is 0 only if every household is confirmed.
+// Returns the exit code, which is 0 only if nothing is left to print, settle or take out.
 fn report(job: Job) -> u8 {
   proved require job.is_sealed()
   claim if succeeds {
-    (result == 0) == every fate in job.ledger.fates { fate is :confirmed(_) }
+    (result == 0) == every at, fate in job.ledger.fates {
+      (fate, job.ledger.pulls[at]) is (:confirmed(_), none) | (:withheld(_, _), some(_))
+    }
   }
 
   job.save_reports()
   io.write_stdout(reports.summary(job.ledger))
-  if job.ledger.fates.all(fate => fate is :confirmed(_)) { 0 } else { 1 }
+  for at, fate in job.ledger.fates {
+    is_done = if job.ledger.is_pulled(at) { fate is :withheld(_, _) } else { fate is :confirmed(_) }
+    if not is_done { return 1 }
+  }
+
+  0
 }
 
 fn run(command: Command) -> u8 {
@@ -122,6 +154,8 @@ fn run(command: Command) -> u8 {
   claim before Job.record(_, event) {
     (event is :changed(_, :settled(_))) == (command is :settle(_, _, _))
       and (event is :scrapped(_)) == (command is :scrap(_, _))
+      and (event is :pulled(_, _)) == (command is :pull(_, _, _))
+      and (event is :released(_)) == (command is :release(_, _))
   }
 
   // Any other confirmation is one that a printer's message amounted to.
@@ -134,6 +168,8 @@ fn run(command: Command) -> u8 {
     :print(folder, options) => return print_job(folder.path(), options)
     :settle(folder, household, finding) => return settle(folder.path(), household, finding)
     :scrap(folder, tray) => return scrap(folder.path(), tray)
+    :pull(folder, household, reason) => return pull(folder.path(), household, reason.text())
+    :release(folder, household) => return release(folder.path(), household)
     :report(folder) => return report(Job.open(folder.path()))
     :demo_customers(options) => demo_customers.print(options)
     :demo_renderer(options) => return demo_renderer.render(options)

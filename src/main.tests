@@ -1,6 +1,6 @@
 // These tests run the real main on a simulated machine.
 import server/scenarios { CommandResult, read_file, run_command, write_file }
-import ./fakes { damage_journal, new_job, paper, print, rows, scene, statuses }
+import ./fakes { damage_journal, new_job, notes, paper, print, rows, scene, statuses }
 import ./helpers { header }
 
 test "made-up customers are valid, and a seed repeats them" with scenarios {
@@ -161,6 +161,63 @@ test "an unknown tray is refused" with scenarios {
     _ = print()
     for number in ["0", "2", "-1", "H1", "-9223372036854775808", "99999999999999999999"] {
       expect_refusal("scrap job {number}", "the job has no tray {number}")
+    }
+  })
+}
+
+test "a pulled household is neither rendered nor printed until it's released" with scenarios {
+  scene(() => {
+    new_job(["2", "2"])
+    expect run_command("pull job H1 moved").exit_code == 1
+    expect rows("reprint.csv").map(row => row.household) == ["H2"]
+
+    expect print().exit_code == 0 and paper("letter") == ["H2"]
+    expect notes() == ["pulled: moved", ""] and rows()[0].pages is none
+
+    expect run_command("release job H1").exit_code == 1 and notes() == ["not rendered yet", ""]
+    expect print().exit_code == 0 and paper("letter") == ["H2", "H1"]
+  })
+}
+
+test "pulling again replaces the reason, and one release undoes it all" with scenarios {
+  scene(() => {
+    new_job(["2"])
+    printed = print()
+    ticket = read_file("job/tickets.txt")
+    _ = run_command("pull job H1 moved")
+    result = run_command("pull job H1 --déménagé--")
+    expect result.exit_code == 1 and statuses() == "confirmed"
+    expect result.stdout.ends_with("Pulled: 1 household.\nPull H1 from tray 1: --déménagé--.\n")
+
+    expect run_command("release job H1") == printed
+    expect read_file("job/tickets.txt") == ticket and notes() == [""]
+    expect_refusal("release job H1", "household H1 isn't pulled")
+  })
+}
+
+test "a household stays pulled when its piece is settled or scrapped" with scenarios {
+  command: Str = each("settle job H1 found", "settle job H1 destroyed", "scrap job 1")
+  scene(() => {
+    new_job(["2"])
+    _ = print(letter: "jam:1")
+    expect run_command("pull job H1 moved").exit_code == 1
+    expect run_command(command).exit_code == if command.ends_with("found") { 1 } else { 0 }
+    _ = print()
+    expect notes() == ["pulled: moved"] and paper("letter") == ["H1"]
+  })
+}
+
+test "a pull needs a known household, and a reason with no control character" with scenarios {
+  scene(() => {
+    new_job(["2"])
+    _ = print()
+    expect_refusal("pull job H2 moved", "the job has no household H2")
+    expect_refusal("release job H2", "the job has no household H2")
+    for reason in ["", "a\nREADY TO MAIL", "a\tb", "\u{c}", "\u{7f}", "a\u{85}"] {
+      expect_refusal(
+        "pull job H1 '{reason}'",
+        "a reason can't be empty, or have a control character",
+      )
     }
   })
 }

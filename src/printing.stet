@@ -219,6 +219,9 @@ fn Floor.send(edit self, job: Job, take dispatch: Dispatch) {
     is_as_listed(job.ledger, dispatch.piece.household, dispatch.sides, printer, bytes)
   }
 
+  // Nothing of a pulled household goes to a printer.
+  claim job.ledger.pulls[dispatch.piece.household] is none
+
   envelope = envelope_for(dispatch.piece.extent.sheets)
   frame = printer.frame(dispatch.piece, trays.number(dispatch.tray), dispatch.sides)
   match @processes.send(envelope, frame) {

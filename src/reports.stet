@@ -2,7 +2,7 @@
 import csv
 import system
 import ./households { Household }
-import ./ledger { Fate, Ledger }
+import ./ledger { Fate, Ledger, Reason }
 import ./pieces { Extent, envelope_for }
 import ./trays { Slot }
 
@@ -70,7 +70,8 @@ pub fn reprint_list(ledger: Ledger) -> Text {
   claim lists(
     result,
     ledger,
-    range_list(0, ledger.fates.size).filter(at => ledger.fates[at] is :withheld(_, _)),
+    range_list(0, ledger.fates.size)
+      .filter(at => ledger.fates[at] is :withheld(_, _) and ledger.pulls[at] is none),
   )
 
   as_csv(ledger, ledger.reprint_list())
@@ -97,7 +98,7 @@ fn as_csv(ledger: Ledger, listed: [Size]) -> Text {
         and table[row + 1][3] == word_for(ledger.fates[earlier])
     }
 
-    cells = row_for(ledger.households[at], ledger.fates[at])
+    cells = row_for(ledger.households[at], ledger.fates[at], ledger.pulls[at])
     spec before = rows.pending_text()
     rows.write_row(cells)
     prove (table + [cells])[..done + 1] == table
@@ -109,7 +110,7 @@ fn as_csv(ledger: Ledger, listed: [Size]) -> Text {
   rows.take_text()
 }
 
-fn row_for(household: Household, fate: Fate) -> List<Text> {
+fn row_for(household: Household, fate: Fate, pull: Reason?) -> List<Text> {
   claim result.size == 9 and result[0] == household.id and result[3] == word_for(fate)
 
   extent = extent_of(fate)
@@ -122,7 +123,7 @@ fn row_for(household: Household, fate: Fate) -> List<Text> {
     extent.map(known => "{envelope_for(known.sheets)}") else "",
     extent.map(known => "{known.pages}") else "",
     extent.map(known => "{known.sheets}") else "",
-    note_on(fate),
+    if pull is some(reason) { "pulled: {reason}" } else { note_on(fate) },
   ]
 }
 
@@ -139,7 +140,7 @@ pub fn tickets(ledger: Ledger) -> Text {
 fn ticket(ledger: Ledger, at: Size) -> Text {
   require at < ledger.trays.size
 
-  // It has the line READY TO MAIL just if the tray has pieces, and every one of them is confirmed.
+  // It has the line READY TO MAIL just if the tray has pieces, all confirmed and none pulled.
   claim result.bytes.parts('\n').has("READY TO MAIL") == is_ready(ledger, at)
   claim ledger.trays[at].slots.is_empty()
     or result.bytes.starts_with("TRAY " + signed_decimal(at + 1) + ":")
@@ -155,11 +156,9 @@ fn ticket(ledger: Ledger, at: Size) -> Text {
   )
   prove not has_ready_line(text)
 
-  uncertain = tray.slots.count(slot => ledger.fates[slot.household] is :uncertain(_, _))
-  prove (uncertain == 0) == is_ready(ledger, at)
-  add_line(edit text, if uncertain == 0 { "READY TO MAIL" } else { "HOLD: {uncertain} uncertain" })
+  add_line(edit text, verdict(ledger, at))
   for position, slot in tray.slots {
-    invariant has_ready_line(text) == (uncertain == 0) and text.ends_with("\n")
+    invariant has_ready_line(text) == is_ready(ledger, at) and text.ends_with("\n")
     invariant text.bytes.starts_with("TRAY " + signed_decimal(at + 1) + ":")
 
     add_line(edit text, piece_line(ledger, position, slot))
@@ -171,8 +170,9 @@ fn ticket(ledger: Ledger, at: Size) -> Text {
 
 spec fn is_ready(ledger: Ledger, at: Size) -> Bool {
   tray = ledger.trays.get(at) else return false
-  not tray.slots.is_empty()
-    and every slot in tray.slots { ledger.fates[slot.household] is :confirmed(_) }
+  not tray.slots.is_empty() and every slot in tray.slots {
+    ledger.fates[slot.household] is :confirmed(_) and ledger.pulls[slot.household] is none
+  }
 }
 
 spec fn has_ready_line(text: [u8]) -> Bool { text.parts('\n').has("READY TO MAIL") }
@@ -196,6 +196,19 @@ fn title(ledger: Ledger, at: Size) -> Text {
   "TRAY {trays.number(at)}: {tray.envelope}, ZIP {first.zip} to {last.zip}"
 }
 
+// Whether to mail a tray that has pieces.
+fn verdict(ledger: Ledger, at: Size) -> Text {
+  slots = ledger.trays[at].slots
+  uncertain = slots.count(slot => ledger.fates[slot.household] is :uncertain(_, _))
+  pulled = slots.count(slot => ledger.is_pulled(slot.household))
+  match (uncertain, pulled) {
+    (0, 0) => "READY TO MAIL"
+    (_, 0) => "HOLD: {uncertain} uncertain"
+    (0, _) => "HOLD: {pulled} to pull"
+    else => "HOLD: {uncertain} uncertain, {pulled} to pull"
+  }
+}
+
 fn piece_line(ledger: Ledger, position: Size, slot: Slot) -> Text {
   claim not result.has('\n') and result != "READY TO MAIL"
 
@@ -203,7 +216,8 @@ fn piece_line(ledger: Ledger, position: Size, slot: Slot) -> Text {
   fate = ledger.fates[slot.household]
   sheets = slot.extent.sheets.with_noun("sheet", "sheets")
   note = if fate is :uncertain(_, _) { "  UNCERTAIN: {note_on(fate)}" } else { "" }
-  "{column(position + 1, 5)}  {household.zip.pad_end(10)}  {household.id}  {sheets}{note}"
+  pull = if ledger.pulls[slot.household] is some(reason) { "  PULL: {reason}" } else { "" }
+  "{column(position + 1, 5)}  {household.zip.pad_end(10)}  {household.id}  {sheets}{note}{pull}"
 }
 
 pub fn summary(ledger: Ledger) -> Text {
@@ -220,11 +234,22 @@ pub fn summary(ledger: Ledger) -> Text {
     text.add("Destroyed besides: {count}, of {pages}.\n")
   }
 
+  pulled = ledger.pulls.count(pull => pull is not none)
+  if pulled > 0 {
+    text.add("Pulled: {pulled.with_noun("household", "households")}.\n")
+  }
+
   for at, fate in ledger.fates {
     if fate is :uncertain(placement, _) {
       text.add(
         "Look for {ledger.households[at].id} in tray {trays.number(placement.tray)}: {note_on(fate)}.\n"
       )
+    }
+  }
+
+  for at, pull in ledger.pulls {
+    if pull is some(reason) and ledger.fates[at].placement() is some(placed) {
+      text.add("Pull {ledger.households[at].id} from tray {trays.number(placed.tray)}: {reason}.\n")
     }
   }
 

@@ -73,6 +73,38 @@ test "a tray is ready once its last piece is confirmed, and has no ticket once i
   expect verdicts(ledger) == ["READY TO MAIL"]
 }
 
+test "a tray with a pulled piece is held, and a piece may be both uncertain and pulled" {
+  var ledger = after_a_jam()
+  ledger.apply(:pulled(1, "moved away"))
+  ledger.apply(:pulled(0, "fraud"))
+  expect tickets(ledger) == """
+    TRAY 1: letter, ZIP 02101 to 02102-0001
+    2 pieces, 4 of 9 sheets
+    HOLD: 1 uncertain, 2 to pull
+        1  02101       H1  1 sheet  PULL: fraud
+        2  02102-0001  H2  3 sheets  UNCERTAIN: the printer reported 2 of 3 sheets  PULL: moved away
+    \u{c}
+
+    """
+
+  ledger.apply(:changed(1, :settled(:found)))
+  expect verdicts(ledger) == ["HOLD: 2 to pull"]
+}
+
+test "the summary counts all the pulled, and lists those in trays in postal order" {
+  var ledger = after_a_jam()
+  for household in reverse 0..3 { ledger.apply(:pulled(household, "moved, twice")) }
+  expect summary(ledger).ends_with("""
+    total               4         25         14
+    Pulled: 3 households.
+    Look for H2 in tray 1: the printer reported 2 of 3 sheets.
+    Pull H1 from tray 1: moved, twice.
+    Pull H2 from tray 1: moved, twice.
+
+    """)
+  expect household_list(ledger).count(`,"pulled: moved, twice"`) == 3
+}
+
 fn verdicts(ledger: Ledger) -> List<Text> {
   tickets(ledger)
     .split_text("\u{c}\n")
