@@ -14,6 +14,7 @@ pub table Entry | file_name: Str {
   households    | "households.csv"
   reprint       | "reprint.csv"
   tickets       | "tickets.txt"
+  mailed        | "mailed.csv"
   spool         | "spool"
 }
 
@@ -191,6 +192,7 @@ pub fn Job.save_reports(self) {
     has_saved(@path(:households), reports.household_list(@ledger))
       and has_saved(@path(:reprint), reports.reprint_list(@ledger))
       and has_saved(@path(:tickets), reports.tickets(@ledger))
+      and has_saved(@path(:mailed), reports.mailed_list(@ledger))
   }
 
   // It saves nothing else but the count of lines, which leaves out the empty last record.
@@ -198,12 +200,13 @@ pub fn Job.save_reports(self) {
     has_saved(@path(:reported), signed_decimal(@history.size - 1) + "\n")
   }
 
-  claim io.save.calls.size <= 4
+  claim io.save.calls.size <= 5
 
   io.save(@path(:reported), "{@records - 1}\n")
   io.save(@path(:households), reports.household_list(@ledger))
   io.save(@path(:reprint), reports.reprint_list(@ledger))
   io.save(@path(:tickets), reports.tickets(@ledger))
+  io.save(@path(:mailed), reports.mailed_list(@ledger))
 }
 
 spec fn has_saved(path: Path, text: [u8]) -> Bool {
@@ -216,9 +219,10 @@ pub fn Job.remove_reports(self) {
     has_removed(@path(:households))
       and has_removed(@path(:reprint))
       and has_removed(@path(:tickets))
+      and has_removed(@path(:mailed))
   }
 
-  for entry in [Entry.reprint, :households, :tickets] { io.remove(@path(entry)) }
+  for entry in [Entry.reprint, :households, :tickets, :mailed] { io.remove(@path(entry)) }
 }
 
 spec fn has_removed(path: Path) -> Bool {

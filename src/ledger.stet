@@ -25,6 +25,7 @@ pub type Event =
   | scrapped(tray: Size)
   | pulled(household: Size, Reason)
   | released(household: Size)
+  | mailed(tray: Size)
 
 pub type Change =
   | withheld(reason: Text, rendered: Extent?)
@@ -67,6 +68,16 @@ pub type Ledger {
     }
   }
 
+  // A mailed tray has pieces, all confirmed and none pulled.
+  claim every tray in @trays {
+    if tray.is_mailed { not tray.slots.is_empty() }
+  }
+  claim every household, fate in @fates {
+    if fate.placement() is some(placed) and @trays[placed.tray].is_mailed {
+      fate is :confirmed(_) and @pulls[household] is none
+    }
+  }
+
 pub fn Ledger.new(take households: List<Household>) -> Ledger {
   fates = List.filled(households.size, Fate.withheld("not rendered yet", none))
   pulls = List<Reason?>.filled(households.size, none)
@@ -74,6 +85,27 @@ pub fn Ledger.new(take households: List<Household>) -> Ledger {
 }
 
 pub fn Ledger.is_pulled(self, household: Size) -> Bool { @pulls[household] is not none }
+
+// The position of the tray that the household's piece left in, if it has left.
+pub fn Ledger.mailed_in(self, household: Size) -> Size? {
+  placed = try @fates[household].placement()
+  if @trays[placed.tray].is_mailed { placed.tray } else { none }
+}
+
+// The tray's ticket says HOLD.
+pub fn Ledger.is_held(self, tray: Size) -> Bool {
+  @trays[tray].slots.any(slot => {
+    @fates[slot.household] is not :confirmed(_) or @is_pulled(slot.household)
+  })
+}
+
+// The tray has pieces, all confirmed and none pulled.
+pub spec fn Ledger.is_ready(self, at: Size) -> Bool {
+  tray = @trays.get(at) else return false
+  not tray.slots.is_empty() and every slot in tray.slots {
+    @fates[slot.household] is :confirmed(_) and @pulls[slot.household] is none
+  }
+}
 
 fn next_fate(fate: Fate, change: Change) -> Fate? {
   match (fate, change) {
@@ -144,23 +176,51 @@ pub fn Ledger.apply(edit self, event: Event) {
       and @destroyed == old @destroyed + (old @trays)[tray].slots.map(slot => slot.extent)
   }
 
+  // A tray can be mailed just if it's ready, and only by an event that names it.
+  claim if event is :mailed(tray) {
+    succeeds == (old self).is_ready(tray) and (fails or @trays[tray].is_mailed)
+  }
+
+  claim every at, was in old @trays {
+    if @trays[at].is_mailed and not was.is_mailed { event == :mailed(at) }
+  }
+
+  // What has left never changes, so none of it can come back to the reprint list.
+  claim every at, was in old @trays {
+    if was.is_mailed { @trays[at] == was }
+  }
+
+  claim every household, was in old @fates {
+    if was.placement() is some(placed) and (old @trays)[placed.tray].is_mailed {
+      @fates[household] == was
+    }
+  }
+
   match event {
     :tray_started(envelope, limit) => @trays.push(Tray.new(envelope, limit))
     :changed(household, change) => @change_fate(household, change)
     :scrapped(tray) => @scrap(tray)
     :pulled(household, reason) => {
-      if household >= @pulls.size { fail Impossible {} }
+      if household >= @pulls.size or @mailed_in(household) is not none { fail Impossible {} }
       @pulls[household] = reason
     }
     :released(household) => {
       if household >= @pulls.size or not @is_pulled(household) { fail Impossible {} }
       @pulls[household] = none
     }
+    :mailed(tray) => {
+      if tray >= @trays.size or @trays[tray].slots.is_empty() or @is_held(tray) {
+        fail Impossible {}
+      }
+
+      @trays[tray].mail()
+    }
   }
 }
 
 fn Ledger.change_fate(edit self, household: Size, change: Change) {
   fate = @fates.get(household) else fail Impossible {}
+  if @mailed_in(household) is not none { fail Impossible {} }
   next = next_fate(fate, change) else fail Impossible {}
   if change is :sent(placement) {
     if @is_pulled(household) { fail Impossible {} }
@@ -180,6 +240,7 @@ fn Ledger.change_fate(edit self, household: Size, change: Change) {
 
 fn Ledger.scrap(edit self, at: Size) {
   edit tray = @trays.get(at) else fail Impossible {}
+  if tray.is_mailed { fail Impossible {} }
   slots = tray.take_all()
   for slot in slots {
     @fates[slot.household] = :withheld("destroyed", slot.extent)

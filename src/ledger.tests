@@ -34,6 +34,8 @@ test "an event that can't follow the earlier ones is refused" {
     :pulled(3, "moved"),
     :released(0),
     :released(3),
+    :mailed(0),
+    :mailed(1),
   )
   expect after([sent(0), event]) fails Impossible {}
 }
@@ -46,4 +48,20 @@ test "a piece isn't sent to a full tray, or out of order" {
 test "a pulled household can't be sent until it's released" {
   expect after([:pulled(0, "moved"), sent(0)]) fails Impossible {}
   expect after([:pulled(0, "moved"), :released(0), sent(0)]).reprint_list() == [1, 2]
+}
+
+test "an empty tray, or one with a pulled piece, isn't mailed" {
+  expect after([:mailed(0)]) fails Impossible {}
+  expect after([
+    sent(0),
+    :changed(0, :confirmed),
+    :pulled(0, "moved"),
+    :mailed(0),
+  ]) fails Impossible {}
+}
+
+test "a mailed tray never changes" {
+  event: Event = each(sent(1), :changed(0, :settled(:destroyed)), :scrapped(0), :pulled(0, "moved"))
+  var ledger = after([sent(0), :changed(0, :confirmed), :mailed(0)])
+  expect ledger.apply(event) fails Impossible {}
 }

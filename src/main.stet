@@ -36,10 +36,13 @@ type Command =
   | scrap(job: cli.File, tray: Text)  // say that every piece in a tray was destroyed
   | pull(job: cli.File, household: Text, reason: cli.AnyText)  // stop a household's mail
   | release(job: cli.File, household: Text)  // lift a household's pull
+  | mail(job: cli.File, tray: TrayNumbers)  // say that these trays have left
   | report(job: cli.File)  // write the job's lists and tickets again, as after a crash
   | demo_customers(demo_customers.Options)  // print a file of made-up customers
   | demo_renderer(demo_renderer.Options)  // act as a renderer of made-up statements
   | demo_printer(demo_printer.Options)  // act as a printer that writes to files
+
+type TrayNumbers = List<Text> where it.size > 0
 
 Mailroom is cli.Cli { command as "COMMAND" }
 
@@ -69,6 +72,7 @@ fn settle(folder: Path, id: Str, finding: Finding) -> u8 {
 
   var job = Job.open(folder)
   household = find_household(job.ledger, id)
+  refuse_if_mailed(job.ledger, household)
   match (job.ledger.fates[household], finding) {
     (:uncertain(_, _), _) | (:confirmed(_), :destroyed) => {}
     else => fail error.other("household {id} isn't uncertain")
@@ -82,6 +86,10 @@ fn scrap(folder: Path, number: Str) -> u8 {
 
   var job = Job.open(folder)
   tray = find_tray(job.ledger, number)
+  if job.ledger.trays[tray].is_mailed {
+    fail error.other("tray {trays.number(tray)} has been mailed")
+  }
+
   record_and_report(edit job, [:scrapped(tray)])
 }
 
@@ -94,6 +102,7 @@ fn pull(folder: Path, id: Str, text: Str) -> u8 {
     Reason.of(text) else fail error.other("a reason can't be empty, or have a control character")
   var job = Job.open(folder)
   household = find_household(job.ledger, id)
+  refuse_if_mailed(job.ledger, household)
   record_and_report(edit job, [:pulled(household, reason)])
 }
 
@@ -106,6 +115,31 @@ fn release(folder: Path, id: Str) -> u8 {
   household = find_household(job.ledger, id)
   if not job.ledger.is_pulled(household) { fail error.other("household {id} isn't pulled") }
   record_and_report(edit job, [:released(household)])
+}
+
+fn mail(folder: Path, numbers: [Text]) -> u8 {
+  claim before Job.record(_, event) {
+    event is :mailed(at) and any number in numbers { number.to_int() == at + 1 }
+  }
+
+  var job = Job.open(folder), events = List<Event>()
+  for number in numbers {
+    tray = find_tray(job.ledger, number)
+    if job.ledger.is_held(tray) {
+      verdict = system.unquoted_line(reports.verdict(job.ledger, tray))
+      fail error.other("tray {trays.number(tray)} isn't ready to mail ({verdict})")
+    }
+
+    events.push(:mailed(tray))
+  }
+
+  record_and_report(edit job, events)
+}
+
+fn refuse_if_mailed(ledger: Ledger, household: Size) {
+  tray = ledger.mailed_in(household) else return
+  id = ledger.households[household].id
+  fail error.other("household {id} has been mailed, in tray {trays.number(tray)}")
 }
 
 fn find_household(ledger: Ledger, id: Str) -> Size {
@@ -156,6 +190,7 @@ fn run(command: Command) -> u8 {
       and (event is :scrapped(_)) == (command is :scrap(_, _))
       and (event is :pulled(_, _)) == (command is :pull(_, _, _))
       and (event is :released(_)) == (command is :release(_, _))
+      and (event is :mailed(_)) == (command is :mail(_, _))
   }
 
   // Any other confirmation is one that a printer's message amounted to.
@@ -170,6 +205,7 @@ fn run(command: Command) -> u8 {
     :scrap(folder, tray) => return scrap(folder.path(), tray)
     :pull(folder, household, reason) => return pull(folder.path(), household, reason.text())
     :release(folder, household) => return release(folder.path(), household)
+    :mail(folder, numbers) => return mail(folder.path(), numbers)
     :report(folder) => return report(Job.open(folder.path()))
     :demo_customers(options) => demo_customers.print(options)
     :demo_renderer(options) => return demo_renderer.render(options)

@@ -221,3 +221,52 @@ test "a pull needs a known household, and a reason with no control character" wi
     }
   })
 }
+
+const mailed_heading = "tray,envelope,first_zip,last_zip,pieces,sheets\n"
+
+test "mailed trays are listed once each, in order, with what they held" with scenarios {
+  scene(() => {
+    new_job(["2", "3", "5", "14"])
+    _ = run_command("pull job H4 later")
+    _ = print()
+    _ = run_command("release job H4")
+    _ = print()
+    _ = run_command("settle job H1 destroyed")
+    expect read_file("job/mailed.csv") == mailed_heading
+
+    expect run_command("mail job 2").stdout.ends_with("Mailed: 1 tray, 1 piece.\n")
+    result = run_command("mail job 1 2 1")
+    expect result.exit_code == 1 and result.stdout.ends_with("Mailed: 2 trays, 3 pieces.\n")
+    expect read_file("job/mailed.csv")
+      == "{mailed_heading}1,letter,10001,10002,2,5\n2,flat,10003,10003,1,7\n"
+    expect notes() == ["destroyed", "mailed", "mailed", "mailed"]
+    expect read_file("job/tickets.txt") == ""
+    expect run_command("mail job 2") == result
+  })
+}
+
+test "no tray is mailed unless all that are named are ready" with scenarios {
+  scene(() => {
+    new_job(["2", "2", "2", "2"])
+    _ = print(letter: "jam:4", options: "--tray-sheets 1")
+    _ = run_command("pull job H2 moved")
+    _ = run_command("scrap job 3")
+    expect_refusal("mail job 1 2 3 4 5", "tray 2 isn't ready to mail (HOLD: 1 to pull)")
+    expect_refusal("mail job 1 3 2", "tray 3 is empty")
+    expect_refusal("mail job 1 4 2", "tray 4 isn't ready to mail (HOLD: 1 uncertain)")
+    expect_refusal("mail job 1 5 2", "the job has no tray 5")
+    expect run_command("mail job").exit_code == 2
+  })
+}
+
+test "nothing that's mailed can be pulled, destroyed or scrapped" with scenarios {
+  scene(() => {
+    new_job(["2"])
+    _ = print()
+    expect run_command("mail job 1").exit_code == 0
+    expect_refusal("pull job H1 moved", "household H1 has been mailed, in tray 1")
+    expect_refusal("settle job H1 destroyed", "household H1 has been mailed, in tray 1")
+    expect_refusal("scrap job 1", "tray 1 has been mailed")
+    expect print().exit_code == 0 and paper("letter") == ["H1"]
+  })
+}

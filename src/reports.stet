@@ -1,10 +1,10 @@
 // What the operator reads. All of it is worked out from the ledger, and none is read back.
 import csv
 import system
-import ./households { Household }
-import ./ledger { Fate, Ledger, Reason }
+import ./households { Zip }
+import ./ledger { Fate, Ledger }
 import ./pieces { Extent, envelope_for }
-import ./trays { Slot }
+import ./trays { Slot, Tray }
 
 type Status = confirmed | withheld | uncertain
 
@@ -98,7 +98,7 @@ fn as_csv(ledger: Ledger, listed: [Size]) -> Text {
         and table[row + 1][3] == word_for(ledger.fates[earlier])
     }
 
-    cells = row_for(ledger.households[at], ledger.fates[at], ledger.pulls[at])
+    cells = row_for(ledger, at)
     spec before = rows.pending_text()
     rows.write_row(cells)
     prove (table + [cells])[..done + 1] == table
@@ -110,9 +110,13 @@ fn as_csv(ledger: Ledger, listed: [Size]) -> Text {
   rows.take_text()
 }
 
-fn row_for(household: Household, fate: Fate, pull: Reason?) -> List<Text> {
-  claim result.size == 9 and result[0] == household.id and result[3] == word_for(fate)
+fn row_for(ledger: Ledger, at: Size) -> List<Text> {
+  claim result.size == 9
+    and result[0] == ledger.households[at].id
+    and result[3] == word_for(ledger.fates[at])
 
+  household = ledger.households[at]
+  fate = ledger.fates[at]
   extent = extent_of(fate)
   [
     household.id,
@@ -123,8 +127,31 @@ fn row_for(household: Household, fate: Fate, pull: Reason?) -> List<Text> {
     extent.map(known => "{envelope_for(known.sheets)}") else "",
     extent.map(known => "{known.pages}") else "",
     extent.map(known => "{known.sheets}") else "",
-    if pull is some(reason) { "pulled: {reason}" } else { note_on(fate) },
+    household_note(ledger, at),
   ]
+}
+
+fn household_note(ledger: Ledger, at: Size) -> Text {
+  if ledger.pulls[at] is some(reason) { return "pulled: {reason}" }
+  if ledger.mailed_in(at) is not none { "mailed" } else { note_on(ledger.fates[at]) }
+}
+
+// None of these cells can need quotes.
+pub fn mailed_list(ledger: Ledger) -> Text {
+  var text = "tray,envelope,first_zip,last_zip,pieces,sheets\n"
+  for at, tray in ledger.trays {
+    if not tray.is_mailed { continue }
+    (first, last) = zip_range(ledger, tray)
+    text.add("{trays.number(at)},{tray.envelope},{first},{last},{tray.slots.size},{tray.sheets}\n")
+  }
+
+  text
+}
+
+fn zip_range(ledger: Ledger, tray: Tray) -> (Zip, Zip) {
+  first = ledger.households[tray.slots[0].household]
+  last = ledger.households[tray.slots[tray.slots.size - 1].household]
+  (first.zip, last.zip)
 }
 
 pub fn tickets(ledger: Ledger) -> Text {
@@ -136,17 +163,21 @@ pub fn tickets(ledger: Ledger) -> Text {
   text
 }
 
-// An empty tray has no ticket. Any other ends with a form feed, so that it gets a page of its own.
+// An empty or mailed tray has no ticket. Any other ends with a form feed, to get a page of its own.
 fn ticket(ledger: Ledger, at: Size) -> Text {
   require at < ledger.trays.size
 
-  // It has the line READY TO MAIL just if the tray has pieces, all confirmed and none pulled.
-  claim result.bytes.parts('\n').has("READY TO MAIL") == is_ready(ledger, at)
-  claim ledger.trays[at].slots.is_empty()
+  // It has the line READY TO MAIL just if the tray is ready, and hasn't left.
+  claim result.bytes.parts('\n').has("READY TO MAIL")
+    == (ledger.is_ready(at) and not ledger.trays[at].is_mailed)
+  claim ledger.trays[at].is_mailed
+    or ledger.trays[at].slots.is_empty()
     or result.bytes.starts_with("TRAY " + signed_decimal(at + 1) + ":")
 
+  claim if ledger.trays[at].is_mailed { result.is_empty() }
+
   tray = ledger.trays[at]
-  if tray.slots.is_empty() { return "" }
+  if tray.slots.is_empty() or tray.is_mailed { return "" }
 
   var text = ""
   add_line(edit text, title(ledger, at))
@@ -158,7 +189,7 @@ fn ticket(ledger: Ledger, at: Size) -> Text {
 
   add_line(edit text, verdict(ledger, at))
   for position, slot in tray.slots {
-    invariant has_ready_line(text) == is_ready(ledger, at) and text.ends_with("\n")
+    invariant has_ready_line(text) == ledger.is_ready(at) and text.ends_with("\n")
     invariant text.bytes.starts_with("TRAY " + signed_decimal(at + 1) + ":")
 
     add_line(edit text, piece_line(ledger, position, slot))
@@ -166,13 +197,6 @@ fn ticket(ledger: Ledger, at: Size) -> Text {
 
   add_line(edit text, "\u{c}")
   text
-}
-
-spec fn is_ready(ledger: Ledger, at: Size) -> Bool {
-  tray = ledger.trays.get(at) else return false
-  not tray.slots.is_empty() and every slot in tray.slots {
-    ledger.fates[slot.household] is :confirmed(_) and ledger.pulls[slot.household] is none
-  }
 }
 
 spec fn has_ready_line(text: [u8]) -> Bool { text.parts('\n').has("READY TO MAIL") }
@@ -191,13 +215,12 @@ fn title(ledger: Ledger, at: Size) -> Text {
   claim not result.has('\n') and result.bytes.starts_with("TRAY " + signed_decimal(at + 1) + ":")
 
   tray = ledger.trays[at]
-  first = ledger.households[tray.slots[0].household]
-  last = ledger.households[tray.slots[tray.slots.size - 1].household]
-  "TRAY {trays.number(at)}: {tray.envelope}, ZIP {first.zip} to {last.zip}"
+  (first, last) = zip_range(ledger, tray)
+  "TRAY {trays.number(at)}: {tray.envelope}, ZIP {first} to {last}"
 }
 
 // Whether to mail a tray that has pieces.
-fn verdict(ledger: Ledger, at: Size) -> Text {
+pub fn verdict(ledger: Ledger, at: Size) -> Text {
   slots = ledger.trays[at].slots
   uncertain = slots.count(slot => ledger.fates[slot.household] is :uncertain(_, _))
   pulled = slots.count(slot => ledger.is_pulled(slot.household))
@@ -237,6 +260,12 @@ pub fn summary(ledger: Ledger) -> Text {
   pulled = ledger.pulls.count(pull => pull is not none)
   if pulled > 0 {
     text.add("Pulled: {pulled.with_noun("household", "households")}.\n")
+  }
+
+  mailed = ledger.trays.filter(tray => tray.is_mailed)
+  if not mailed.is_empty() {
+    count = mailed.sum(tray => tray.slots.size).with_noun("piece", "pieces")
+    text.add("Mailed: {mailed.size.with_noun("tray", "trays")}, {count}.\n")
   }
 
   for at, fate in ledger.fates {

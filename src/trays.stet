@@ -9,6 +9,7 @@ pub type Tray {
   pub readonly limit: Count,
   pub readonly slots: List<Slot> = [],
   pub readonly sheets: Size = 0,
+  pub readonly is_mailed: Bool = false,
 }
   claim @slots.sum(slot => slot.extent.sheets) == @sheets <= @limit
   claim every slot in @slots { envelope_for(slot.extent.sheets) == @envelope }
@@ -24,7 +25,8 @@ pub fn position(number: Int) -> Size { number - 1 }
 pub fn Tray.new(envelope: Envelope, limit: Count) -> Tray { Tray { envelope, limit } }
 
 pub fn Tray.accepts(self, slot: Slot) -> Bool {
-  envelope_for(slot.extent.sheets) == @envelope
+  not @is_mailed
+    and envelope_for(slot.extent.sheets) == @envelope
     and slot.extent.sheets <= @limit - @sheets
     and (if @slots.last() is some(last) { last.household < slot.household } else { true })
 }
@@ -46,3 +48,5 @@ pub fn Tray.take_all(edit self) -> List<Slot> {
   @sheets = 0
   replace(edit @slots, [])
 }
+
+pub fn Tray.mail(edit self) { @is_mailed = true }
