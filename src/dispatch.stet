@@ -34,6 +34,7 @@ pub fn Dispatch.record(
   // A household gets a Dispatch only by leaving the reprint list, so it can't get a second.
   claim (old job).ledger.fates[result.piece.household] is :withheld(_, _)
   claim result.is_listed_in(job.ledger)
+  claim job.ledger.pulls == (old job).ledger.pulls
 
   job.record(:changed(piece.household, :sent(Placement { tray, extent: piece.extent })))
   Dispatch { piece, tray, sides }

@@ -63,13 +63,6 @@ fn print_job(folder: Path, options: print_run.Options) -> u8 {
 }
 
 fn settle(folder: Path, id: Str, finding: Finding) -> u8 {
-  // It records what the person said, of the household that they named.
-  claim before Job.record(changing, event) {
-    event is :changed(at, :settled(said))
-      and said == finding
-      and changing.ledger.households.get(at)?.id == id
-  }
-
   var job = Job.open(folder)
   household = find_household(job.ledger, id)
   refuse_if_mailed(job.ledger, household)
@@ -82,8 +75,6 @@ fn settle(folder: Path, id: Str, finding: Finding) -> u8 {
 }
 
 fn scrap(folder: Path, number: Str) -> u8 {
-  claim before Job.record(_, event) { event is :scrapped(at) and number.to_int() == at + 1 }
-
   var job = Job.open(folder)
   tray = find_tray(job.ledger, number)
   if job.ledger.trays[tray].is_mailed {
@@ -94,10 +85,6 @@ fn scrap(folder: Path, number: Str) -> u8 {
 }
 
 fn pull(folder: Path, id: Str, text: Str) -> u8 {
-  claim before Job.record(changing, event) {
-    event is :pulled(at, said) and said == text and changing.ledger.households.get(at)?.id == id
-  }
-
   reason =
     Reason.of(text) else fail error.other("a reason can't be empty, or have a control character")
   var job = Job.open(folder)
@@ -107,10 +94,6 @@ fn pull(folder: Path, id: Str, text: Str) -> u8 {
 }
 
 fn release(folder: Path, id: Str) -> u8 {
-  claim before Job.record(changing, event) {
-    event is :released(at) and changing.ledger.households.get(at)?.id == id
-  }
-
   var job = Job.open(folder)
   household = find_household(job.ledger, id)
   if not job.ledger.is_pulled(household) { fail error.other("household {id} isn't pulled") }
@@ -118,12 +101,12 @@ fn release(folder: Path, id: Str) -> u8 {
 }
 
 fn mail(folder: Path, numbers: [Text]) -> u8 {
-  claim before Job.record(_, event) {
-    event is :mailed(at) and any number in numbers { number.to_int() == at + 1 }
-  }
-
   var job = Job.open(folder), events = List<Event>()
   for number in numbers {
+    invariant every event in events {
+      event is :mailed(at) and any named in numbers { is_number_of(named, at) }
+    }
+
     tray = find_tray(job.ledger, number)
     if job.ledger.is_held(tray) {
       verdict = system.unquoted_line(reports.verdict(job.ledger, tray))
@@ -183,19 +166,37 @@ fn report(job: Job) -> u8 {
   0
 }
 
-fn run(command: Command) -> u8 {
-  // What only a person can say is recorded by just the command for it, which records nothing else.
-  claim before Job.record(_, event) {
-    (event is :changed(_, :settled(_))) == (command is :settle(_, _, _))
-      and (event is :scrapped(_)) == (command is :scrap(_, _))
-      and (event is :pulled(_, _)) == (command is :pull(_, _, _))
-      and (event is :released(_)) == (command is :release(_, _))
-      and (event is :mailed(_)) == (command is :mail(_, _))
+// The event is what the person said, of a household or a tray that they named.
+spec fn is_as_said(event: Event, command: Command, ledger: Ledger) -> Bool {
+  match command {
+    :settle(_, id, finding) => event is :changed(at, :settled(said))
+      and said == finding
+      and ledger.households.get(at)?.id == id
+    :scrap(_, number) => event is :scrapped(at) and is_number_of(number, at)
+    :pull(_, id, reason) =>
+      event is :pulled(at, said) and said == reason.text() and ledger.households.get(at)?.id == id
+    :release(_, id) => event is :released(at) and ledger.households.get(at)?.id == id
+    :mail(_, numbers) => event is :mailed(at) and any number in numbers { is_number_of(number, at) }
+    :print(_, _) =>
+      event is :tray_started(_, _) or (event is :changed(_, change) and change is not :settled(_))
+    else => false
   }
+}
+
+spec fn is_number_of(number: Str, tray: Size) -> Bool { number.to_int() == tray + 1 }
+
+fn run(command: Command) -> u8 {
+  // Each command records only what it was told, and print says nothing that's for a person to say.
+  claim before Job.record(changing, event) { is_as_said(event, command, changing.ledger) }
 
   // Any other confirmation is one that a printer's message amounted to.
   claim before Job.record(_, event) {
     if event is :changed(_, :confirmed) { printer.was_heard(event) }
+  }
+
+  // This carries the rule at the top of the file through the commands.
+  claim before Job.record(_, _) {
+    Job.remove_reports returned _ and Job.save_reports never called
   }
 
   match command {

@@ -198,6 +198,8 @@ fn Floor.feed(edit self, edit job: Job) {
 
 // Starts a new tray if the piece doesn't fit in the current one.
 fn Floor.tray_for(edit self, edit job: Job, envelope: Envelope, piece: Spooled) -> Size {
+  claim job.ledger.fates == (old job).ledger.fates and job.ledger.pulls == (old job).ledger.pulls
+
   slot = Slot { household: piece.household, extent: piece.extent }
   edit lane = @lanes[Int(envelope)]
   if not (lane.tray is some(current) and job.ledger.trays[current].accepts(slot)) {
@@ -219,9 +221,6 @@ fn Floor.send(edit self, job: Job, take dispatch: Dispatch) {
     is_as_listed(job.ledger, dispatch.piece.household, dispatch.sides, printer, bytes)
   }
 
-  // Nothing of a pulled household goes to a printer.
-  claim job.ledger.pulls[dispatch.piece.household] is none
-
   envelope = envelope_for(dispatch.piece.extent.sheets)
   frame = printer.frame(dispatch.piece, trays.number(dispatch.tray), dispatch.sides)
   match @processes.send(envelope, frame) {
@@ -231,8 +230,8 @@ fn Floor.send(edit self, job: Job, take dispatch: Dispatch) {
   }
 }
 
-// The household is uncertain, its tray is for this printer's envelope, and the bytes are its sides
-// between lines that give its own id, tray number and sheet count.
+// The household is uncertain and not pulled, its tray is for this printer's envelope, and the bytes
+// are its sides between lines that give its own id, tray number and sheet count.
 spec fn is_as_listed(
   ledger: Ledger,
   household: Size,
@@ -244,7 +243,8 @@ spec fn is_as_listed(
   id = ledger.households[household].id
   numbers = [placed.tray + 1, placed.extent.sheets, sides.size]
   heading = "piece " + id + numbers.flat_map(number => " " + signed_decimal(number))
-  printer == ledger.trays[placed.tray].envelope
+  ledger.pulls[household] is none
+    and printer == ledger.trays[placed.tray].envelope
     and printer == envelope_for(placed.extent.sheets)
     and bytes == heading + "\n" + sides + "end " + id + "\n"
 }

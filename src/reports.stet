@@ -2,7 +2,7 @@
 import csv
 import system
 import ./households { Zip }
-import ./ledger { Fate, Ledger }
+import ./ledger { Fate, Ledger, reason_is_one_line }
 import ./pieces { Extent, envelope_for }
 import ./trays { Slot, Tray }
 
@@ -239,6 +239,7 @@ fn piece_line(ledger: Ledger, position: Size, slot: Slot) -> Text {
   fate = ledger.fates[slot.household]
   sheets = slot.extent.sheets.with_noun("sheet", "sheets")
   note = if fate is :uncertain(_, _) { "  UNCERTAIN: {note_on(fate)}" } else { "" }
+  proof if ledger.pulls[slot.household] is some(reason) { reason_is_one_line(reason) }
   pull = if ledger.pulls[slot.household] is some(reason) { "  PULL: {reason}" } else { "" }
   "{column(position + 1, 5)}  {household.zip.pad_end(10)}  {household.id}  {sheets}{note}{pull}"
 }
