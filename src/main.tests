@@ -270,3 +270,20 @@ test "nothing that's mailed can be pulled, destroyed or scrapped" with scenarios
     expect print().exit_code == 0 and paper("letter") == ["H1"]
   })
 }
+
+test "a job from before pulls and mailing opens, with nothing pulled or mailed" with scenarios {
+  lines = [
+    `fe2e43e9 {"number":0,"households":[{"id":"H1","address":"1 Elm St","zip":"10000","members":[{"account":"A1","name":"Ann","household":"H1","address":"1 Elm St","zip":"10000"}]}]}`,
+    `43646fd0 {"number":1,"events":[{"changed":[0,{"withheld":["not sent to its printer",{"pages":1,"sheets":1}]}]},{"tray_started":["letter",500]},{"changed":[0,{"sent":{"tray":0,"extent":{"pages":1,"sheets":1}}}]}]}`,
+    `e908fc39 {"number":2}`,
+    `b637f817 {"number":3,"events":[{"changed":[0,{"sheets_reported":1}]},{"changed":[0,"confirmed"]}]}`,
+    `bf525bbf {"number":4}`,
+  ]
+  scene(() => {
+    write_file("job/journal", lines.map(line => "\u{1e}{line}\n").join(""))
+    result = run_command("report job")
+    expect result.exit_code == 0 and result.stdout.lines().size == 5
+    expect notes() == [""] and read_file("job/mailed.csv") == mailed_heading
+    expect run_command("mail job 1").stdout == "{result.stdout}Mailed: 1 tray, 1 piece.\n"
+  })
+}
