@@ -23,7 +23,7 @@ The owner has accepted two limits on these, which README.md must keep telling us
 - A household is withheld if nothing of it is on paper: its rendering failed, it's too thick for a tray, its printer stopped before asking for it, or its piece was destroyed. The reprint list is exactly those that aren't pulled.
 - One failed statement holds back the household's others, so that it gets one envelope.
 - Postal order is ZIP code, then address, then household. There are no carrier routes, and a tray may hold several ZIP codes.
-- A pull's reason is kept as it's typed, even if it's only spaces. Control characters are Unicode's, so they include tabs and U+0080 to U+009F.
+- A pull's reason is kept as it's typed, even if it's only spaces, but a byte that isn't UTF-8 becomes a private-use character. Control characters are Unicode's, so they include tabs and U+0080 to U+009F.
 - In households.csv, a reason gets a `'` before anything that a spreadsheet could run as a formula, as any other note does.
 - A pulled piece that's uncertain keeps its printer's count on its ticket and in its "Look for" line. A released household has the note that it would have had with no pull.
 - The counts in "Pulled" and "Mailed" have commas from 1,000 up, as in "Destroyed besides".

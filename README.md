@@ -7,7 +7,7 @@ household ends up as one of these:
 | Status | Meaning | The next `print` |
 |-|-|-|
 | confirmed | Its printer counted all of its sheets, or a person found it whole | leaves it |
-| withheld | Nothing of it is on paper. These make up the reprint list | renders and prints it |
+| withheld | Nothing of it is on paper. Unless it's pulled, it's on the reprint list | renders and prints it, unless it's pulled |
 | uncertain | It was sent to a printer and not confirmed | leaves it for a person to settle |
 
 ## Try it
@@ -33,23 +33,45 @@ mailroom print january --renderer 'mailroom demo-renderer' \
   --letter "$printer" --flat "$printer" --parcel "$printer"
 ```
 
+Then record that the first two trays have left, with `mailroom mail january 1 2`.
+
 ## Commands
 - `new JOB CUSTOMERS` starts a job in the folder JOB. CUSTOMERS is a CSV file, or `-`, with the
   columns `account`, `name`, `household`, `address` and `zip`.
-- `print JOB` renders and prints every withheld household, which at first is all of them. A letter
+- `print JOB` renders and prints the reprint list, which at first has every household. A letter
   holds up to 6 sheets, a flat up to 50, and a parcel the rest. A tray holds 500 sheets unless you
   pass `--tray-sheets`, and `print --help` lists the other options. Ctrl-C lets the printers finish
   what they have, and a second one stops them.
 - `settle JOB HOUSEHOLD found` confirms an uncertain piece that's whole and in its place in the
-  tray. `settle JOB HOUSEHOLD destroyed` puts it on the reprint list.
+  tray. `settle JOB HOUSEHOLD destroyed` takes an uncertain or confirmed piece out of its tray, and
+  makes it withheld.
+- `scrap JOB TRAY` says that every piece in a tray was destroyed. Its number isn't used again.
+- `pull JOB HOUSEHOLD REASON` stops a household's mail, without changing its status. It's left off
+  the reprint list, and if its piece is in a tray, the ticket says HOLD and marks that piece. Take
+  the piece out, and `settle` it as destroyed, which leaves the household pulled. The reason can't
+  be empty or have a control character, and pulling again replaces it.
+- `release JOB HOUSEHOLD` lifts a pull.
+- `mail JOB TRAY...` records that trays have left. Each has to be READY TO MAIL or already mailed,
+  or none is recorded. Nothing that's mailed can be pulled, destroyed or scrapped.
 - `report JOB` writes the reports again. Run it after a kill, a power cut or a disk error.
 
-The last three print the totals of households, pages and sheets, and write these in JOB:
-`households.csv` lists everyone, `reprint.csv` lists the withheld and why, and `tickets.txt` has a
-ticket for each tray, which says whether to mail it or hold it. They exit with 0 if every household
-is confirmed, 1 if some aren't, and 2 after an error. `JOB/journal` is the only record of what was
-printed, so never edit it or restore an older copy. `JOB/lines-reported` says how long it was at the
-last report, and a job whose journal is shorter is refused.
+All but `new` print the totals of households, pages and sheets, then what's been destroyed, pulled
+and mailed, and then the pieces to look for or pull. They write these in JOB:
+
+| File | What it has |
+|-|-|
+| `households.csv` | Everyone, with the note `pulled: REASON` or `mailed` where that applies |
+| `reprint.csv` | The withheld who aren't pulled, and why they're withheld |
+| `tickets.txt` | A ticket for each tray that's still here, which says whether to mail it or hold it |
+| `mailed.csv` | Each tray that has left, and what it held |
+
+They exit with 0 if each household is either confirmed and not pulled, or withheld and pulled, and
+otherwise with 1. They exit with 2 after an error, or after a refusal, which changes nothing.
+
+`JOB/journal` is the only record of what was printed, pulled and mailed, so never edit it or restore
+an older copy. `JOB/lines-reported` says how long it was at the last report, and a job whose journal
+is shorter is refused. Jobs from earlier versions still open. But once a job has used `scrap`, `pull`
+or `mail`, a version without those commands refuses it as damaged.
 
 ## Writing a renderer or a printer
 Both are shell lines, and their standard error is passed through.
@@ -82,10 +104,16 @@ Proved, for calls that don't panic:
   order of the job's households. That the limit is `--tray-sheets`, and where one envelope's sheet
   counts end and the next one's begin, are only tested.
 - **Statuses.** The ledger has one status for each household, and a confirmed or uncertain one is in
-  exactly one tray. Only a withheld household can be sent. It's withheld again only by `settle …
-  destroyed`, and confirmed only by `settle … found` or by a printer's message that names its oldest
-  unconfirmed piece and that piece's sheets. Parsing a printer's lines, keeping its pieces in the
-  order they were sent, and that a confirmation then takes effect, are only tested.
+  exactly one tray. Only a withheld household can be sent. It's withheld again only by a `settle …
+  destroyed` that names it or a `scrap` that names its tray, and confirmed only by `settle … found`
+  or by a printer's message that names its oldest unconfirmed piece and that piece's sheets. Parsing
+  a printer's lines, keeping its pieces in the order they were sent, and that a confirmation then
+  takes effect, are only tested.
+- **Pulls.** Nothing of a pulled household is sent to a printer. A pull changes no status, and is
+  lifted only by a `release` that names the household. That it isn't rendered is only tested.
+- **Mailing.** A tray is mailed only by a `mail` that names it, and only if it has pieces, all
+  confirmed and none pulled. From then on it never changes, and its households stay confirmed, so
+  none is sent again.
 - **Sending.** A piece is sent at most once for each time that it leaves the reprint list, and only
   once the synced journal has it as uncertain, and would without its last line. It goes to the
   printer for its envelope, with the id, tray number and sheet count that the ledger has, and with
@@ -97,8 +125,9 @@ Proved, for calls that don't panic:
   was synced, and that nobody else writes there. Locking, telling damage from a torn write, and
   noticing lost lines are only tested.
 - **Reports.** Read as CSV, households.csv has one row for each household, with its id and status,
-  and reprint.csv has just the withheld. A ticket has the line READY TO MAIL just if every piece in
-  its tray is confirmed. The other columns and lines, and the totals, are only tested.
+  and reprint.csv has just the withheld who aren't pulled. A mailed tray has no ticket. Any other's
+  has the line READY TO MAIL just if the tray has pieces, all confirmed and none pulled. The other
+  columns and lines, mailed.csv and the totals are only tested.
 - **No stale reports.** The reports are removed before the ledger changes. They're written only once
   the journal is synced and its last record has no events, so losing that line changes none of them.
 
@@ -110,7 +139,12 @@ Only tested: timeouts, signals, a full disk, the spool's privacy and the demo co
 kills, power cuts, disk faults and two runs at once never print a piece twice. The scripts in test/
 run real processes, and compare the lists and tickets with the demo printer's paper.
 
+Also only tested: that `settle`, `scrap`, `pull`, `release` and `mail` refuse just what they should,
+and otherwise do all that they're told, or none of it after a crash. They're compared with a plain
+model, and run under simulated faults.
+
 Not covered: restoring an older copy of the whole job folder, or a journal that loses lines between a
-crash and the next report. A piece that was sent can then be printed again.
+crash and the next report. A piece that was sent can then be printed again, and a pull or a mailing
+can be forgotten.
 
 With the demo commands on four cores, 20,000 households (280,000 pages) took about a minute and 26 MB.
