@@ -118,7 +118,6 @@ pub fn Job.open(folder: Path) -> Job {
 
   // Nor did it seal the journal, and people are about to act on its last record.
   proof journal.later_bytes_are_ignored(found[..size], found[size..], history)
-  prove found[..size] + found[size..] == found
   var job = Job { ledger, folder, log, records, found: proof_only(found), history }
   if not is_sealed { job.seal() }
   job

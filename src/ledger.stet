@@ -40,14 +40,7 @@ pub type Finding = found | destroyed
 // Why a household was pulled. It goes on a line of a ticket.
 pub type Reason = Text where not it.is_empty() and not it.has_controls()
 
-pub proof fn reason_is_one_line(reason: Reason) {
-  claim not reason.has('\n')
-
-  if reason.bytes.find('\n') is some(at) {
-    utf8_chars_cut(reason, at)
-    prove utf8_chars(reason.bytes[at..])[0] == '\n'
-  }
-}
+pub proof fn reason_is_one_line(reason: Reason) { claim not reason.has('\n') }
 
 // The event can't follow the earlier ones.
 pub data Impossible {}

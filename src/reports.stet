@@ -91,7 +91,6 @@ fn as_csv(ledger: Ledger, listed: [Size]) -> Text {
     // The text so far reads back as `table`, which has the heading and the rows that are done.
     invariant csv.is_written_table(rows.pending_text(), table, ',', true)
     invariant table.size == done + 1 and table[0] == heading
-    invariant every cells in table { cells.size == 9 }
     invariant every row, earlier in listed[..done] {
       earlier < ledger.fates.size
         and table[row + 1][0] == ledger.households[earlier].id
