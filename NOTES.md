@@ -2,8 +2,8 @@
 
 ## Open questions
 These were decided without the owner.
-- **Which tray is "the first" that `mail` refuses?** Here, the first on the command line, and not the one with the lowest number.
-- **Must a pull be possible while `print` runs?** Here it's refused, like any second command on a busy job. Stop the run with Ctrl-C, or pull when it has ended, which holds the tray.
+- **Is a restarted printer sent the pieces that the old one had, and didn't confirm?** The ticket's "carries on after the last confirmed piece" would send them, but they may be on paper, so SPEC.md and rule 5 forbid it. Here they stay uncertain, and keep their places and their sheets in the tray. The new printer begins with the first piece that was never sent.
+- **Is a printer started again if only uncertain pieces are left?** Here it isn't, since there's nothing that it could be sent.
 
 ## Rules that must always hold
 1. Nobody gets a page of another household's statement.
@@ -16,6 +16,8 @@ These were decided without the owner.
 8. Nothing of a pulled household goes to a printer until it's released.
 9. `settle`, `scrap`, `pull`, `release` and `mail` each take effect whole or not at all, even after a kill or a power cut. A refusal changes nothing.
 10. A tray's number is never reused.
+11. No printer is started again more than `--restarts` times in a run, or after a signal.
+12. Two copies of one printer's command never run at once.
 
 The owner has accepted two limits on these, which README.md must keep telling users: they don't survive an older copy of the whole job folder, or the loss of a killed command's journal lines before the next report. There's to be no record outside the folder, and no more syncs for each send.
 
@@ -35,14 +37,17 @@ The owner has accepted two limits on these, which README.md must keep telling us
 - A piece that doesn't fit starts the next tray, and so does each run. Trays are numbered across all three printers, as they're started.
 - Printing begins once all rendering has ended. A signal before then discards the renderings.
 - SIGTERM acts as Ctrl-C does. So does a hangup, but it never counts as the second signal, which stops the printers.
-- A printer that stops isn't started again in that run. What it had confirmed stays confirmed, whatever its exit code.
+- A printer that stops, for any cause, is started again as soon as it has ended, up to `--restarts` times in a run. Each printer has its own count, which progress doesn't reset. What it had confirmed stays confirmed, whatever its exit code.
+- A restarted printer fills the same tray, with a full timeout and window. What the old one asked for, or left half said, counts for nothing.
+- Once a printer's restarts are used up, the reprint list gives its last stop as the reason. If a signal prevents a restart, the reason is "the run was stopped".
 - A printer that has timed out is sent nothing more, but may still confirm what it has in the 3 s before it's killed.
 - A suspension, as by Ctrl-Z, counts as at most a second against `--printer-timeout`. It counts in full against `--render-timeout`, so the households that were being rendered may go on the reprint list.
 - A piece is uncertain even if its printer reported every sheet, or never read it.
 - The page totals leave out households that have no whole rendering.
 - The reports are removed while a job changes, so that a crash can't leave stale ones.
 - Rendered statements wait in JOB/spool, which only the user can read, until the run ends. After a crash or an error, the next command removes them.
-- A second command on a busy job exits with 2 at once.
+- A second command on a busy job exits with 2 at once, even a `pull` while `print` runs.
+- `mail` names the first bad tray on the command line, and not the one with the lowest number.
 - A journal's last line is dropped, with a warning, if it's damaged, as a crash may leave it. Damage before that makes every command refuse the job.
 - A job with no JOB/lines-reported, such as one from an earlier version, is taken at its journal's word. If that file is damaged, every command refuses the job.
 - The journal ends with an empty record before any piece is sent or any report is written, so nothing that was sent or reported is lost with its last line. After a crash, the next command adds that record, even `report` or one that's then refused.
