@@ -18,6 +18,7 @@ pub type Printer {
   requests: Size = 0,
   // How many sheets it has reported of the oldest unconfirmed piece.
   sheets_reported: Size = 0,
+  max_line_bytes: Size,
   lines: streams.LineReader,
   has_faulted: Bool = false,
 }
@@ -33,7 +34,19 @@ pub fn Printer.new(pieces: [Spooled], window: Count) -> Printer {
     longest_id = max(longest_id, piece.id.size)
   }
 
-  Printer { window, waiting, lines: streams.LineReader.new_fail_fast(longest_id + message_bytes) }
+  Printer.fresh(waiting, window, longest_id + message_bytes)
+}
+
+fn Printer.fresh(take waiting: Deque<Spooled>, window: Count, max_line_bytes: Size) -> Printer {
+  lines = streams.LineReader.new_fail_fast(max_line_bytes)
+  Printer { window, waiting, max_line_bytes, lines }
+}
+
+// Begins the conversation again, for a new process. It gets only the pieces that were never sent,
+// since the unconfirmed ones may be on paper.
+pub fn Printer.reset(edit self) {
+  waiting = @take_waiting()
+  self = Printer.fresh(waiting, @window, @max_line_bytes)
 }
 
 pub fn Printer.has_waiting(self) -> Bool { not @waiting.is_empty() }

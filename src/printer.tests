@@ -71,3 +71,25 @@ test "after a wrong message, a printer confirms nothing" {
   expect printer.says(wrong) fails Fault { .. }
   expect printer.says("\ndone H1 12\n") == []
 }
+
+test "after a reset, a printer gets what it asks for itself, from the first piece never sent" {
+  var printer = new_printer()
+  _ = printer.says("ready\nready\nready\n")
+  expect printer.feed() == "H1H2"
+  _ = printer.says(each("", "sheet H1 5\n", "done H1", "paper jam\n")) catch _ { [] }
+
+  printer.reset()
+  expect printer.feed() == ""
+  _ = printer.says("ready\n")
+  expect printer.feed() == "H3"
+  expect printer.says("sheet H3 1\ndone H3 12\n")
+    == [:changed(2, :sheets_reported(1)), :changed(2, :confirmed)]
+}
+
+test "after a reset, a printer can't confirm what the old one was sent" {
+  var printer = new_printer()
+  _ = printer.says("ready\n")
+  expect printer.feed() == "H1"
+  printer.reset()
+  expect printer.says("done H1 12\n") fails Fault { problem: "spoke of H1 out of turn" }
+}
