@@ -119,11 +119,22 @@ test "the largest window is as good as none" with scenarios {
 }
 
 test "every count that print accepts works, up to the largest" with scenarios {
-  option: Str = each("tray-sheets", "jobs", "window", "max-statement-bytes")
+  option: Str = each("tray-sheets", "jobs", "window", "restarts", "max-statement-bytes")
   count = each(100, 1 << 32, (1 << 56) + 1, Int.max_value())
   scene(() => {
     new_job(["2", "2"])
     expect print(options: "--{option} {count}").exit_code == 0
+  })
+}
+
+test "a count of restarts has to be a whole number from 0 up" with scenarios {
+  count: Str = each("-1", "1.5", "two")
+  scene(() => {
+    new_job(["2"])
+    before = job_files()
+    result = print(options: "--restarts {count}")
+    expect result.exit_code == 2 and result.stdout == "" and result.stderr.contains("--restarts")
+    expect job_files() == before
   })
 }
 

@@ -6,7 +6,7 @@ import tasks
 import unix { SignalKind }
 import ./job { Job }
 import ./pieces { Count }
-import ./printing
+import ./printing { Restarts }
 import ./rendering
 import ./spool { Spool }
 
@@ -19,6 +19,7 @@ pub data Options {
   jobs: Count = 4,                        // how many renderers run at once
   window: Count = 8,                      // the most unconfirmed pieces in a printer
   printer_timeout: Timeout = 5m,          // how long a printer may make no progress
+  restarts: Restarts = 0,                 // how many times each printer may be started again
   render_timeout: Timeout = 1m,           // the time limit for each statement
   max_statement_bytes: Count = 64 << 20,  // a renderer that writes more has failed
 }
@@ -66,6 +67,7 @@ fn render_and_print(
     tray_sheets: options.tray_sheets,
     window: options.window,
     timeout: options.printer_timeout,
+    restarts: options.restarts,
   }
 
   // Nothing is on paper yet, so a signal just cancels the rendering.

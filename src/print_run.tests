@@ -74,6 +74,24 @@ test "only a second signal that someone meant cuts a piece short" with scenarios
   })
 }
 
+test "after a signal, no printer is started again" with scenarios {
+  signal: SignalKind = each(:int, :term, :hup)
+
+  // The printer times out at 10 s and ends at 11 s, so it's working or is being stopped.
+  signal_at = each(5s, 10500ms)
+  scene(() => {
+    new_job(["2", "2", "2"])
+    run = start_command(
+      print_command(letter: "late:2", options: "--printer-timeout 9s --restarts 3")
+    )
+    wait(signal_at)
+    run.signal(signal)
+    expect run.wait_for_exit(1m) is not none
+    expect run.stderr().contains("took too long") and not run.stderr().contains("starting")
+    expect statuses() == "confirmed confirmed withheld" and notes()[2] == "the run was stopped"
+  })
+}
+
 test "a kill leaves no stale reprint list, and report writes a true one" with scenarios {
   scene(() => {
     new_job(["2", "12", "2"])

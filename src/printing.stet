@@ -15,7 +15,15 @@ import ./spool { Spool, Spooled }
 import ./trays { Slot }
 
 // `commands` has a shell line for each envelope, in the order of `Envelope.all`.
-pub data Options { commands: List<Text>, tray_sheets: Count, window: Count, timeout: Duration }
+pub data Options {
+  commands: List<Text>,
+  tray_sheets: Count,
+  window: Count,
+  timeout: Duration,
+  restarts: Restarts,
+}
+
+pub type Restarts = Int where it >= 0
 
 // How long a printer has between SIGTERM and SIGKILL.
 const grace = 3s
@@ -31,9 +39,20 @@ type Lane {
   tray: Size? = none,
   // How long it has to make progress, or none if it isn't running or is being stopped.
   time_left: Duration? = none,
+  // How many times it has been started again.
+  restarts: Restarts = 0,
 }
 
-type Floor { options: Options, spool: Spool, lanes: List<Lane>, processes: Children<Envelope> }
+// Once a process has ended or is being stopped, the waiting pieces are for the next one.
+fn Lane.has_more_to_send(self) -> Bool { @time_left is not none and @printer.has_waiting() }
+
+type Floor {
+  options: Options,
+  spool: Spool,
+  lanes: List<Lane>,
+  processes: Children<Envelope>,
+  first_signal: SignalKind? = none,
+}
 
 // `printable` is in postal order, and each of its pieces fits in an empty tray. Returns the first
 // signal, if one came.
@@ -51,8 +70,11 @@ pub fn print_all(
 
   // The window limits what's queued for a printer.
   var floor = Floor { options, spool, lanes, processes: Children.new(system.no_limit) }
-  floor.start_printers()
-  var first_signal: SignalKind? = none, round_began = Clock.monotonic()
+  for envelope in Envelope.all {
+    if floor.needs_start(envelope) { floor.start(envelope) }
+  }
+
+  var round_began = Clock.monotonic()
   while not floor.processes.is_empty() {
     wait = floor.lanes.map(lane => min(lane.time_left else tick, tick)).min() else tick
     (_, signal) = tasks.race(() => floor.processes.wait(), () => signals.next(wait))
@@ -60,38 +82,69 @@ pub fn print_all(
     floor.pass_time(min(now - round_began, tick))
     round_began = now
 
-    if signal is some(kind) {
-      if first_signal is none {
-        first_signal = kind
-        floor.wind_down(edit job)
-      } else if kind is not :hup {
-        // A terminal that closes sends two hangups, and nobody means the second.
-        floor.stop_printers()
+    if signal is some(kind) { floor.obey(edit job, kind) }
+    while floor.processes.next() is some(news) { floor.handle(edit job, news) }
+    floor.stop_overdue(edit job)
+    for envelope in Envelope.all {
+      if floor.needs_start(envelope) and floor.has_restarts(envelope) {
+        floor.restart(edit job, envelope, signals)
       }
     }
 
-    while floor.processes.next() is some(news) { floor.handle(edit job, news) }
-    floor.stop_overdue(edit job)
     floor.feed(edit job)
   }
 
-  first_signal
+  floor.first_signal
 }
 
-fn Floor.start_printers(edit self) {
-  for envelope in Envelope.all {
-    if not @lanes[Int(envelope)].printer.has_waiting() { continue }
-    started = exec.start(shell.command(@options.commands[Int(envelope)]), exec.Start {
-      ..shell.start_options(),
-      input: :pipe,
-      output: :pipe,
-    })
+// It has pieces that were never sent, and no process. Hear all of the news before asking.
+fn Floor.needs_start(self, envelope: Envelope) -> Bool {
+  @lanes[Int(envelope)].printer.has_waiting() and not @processes.has(envelope)
+}
 
-    if not @processes.add(envelope, started, stop: exec.StopOptions { grace }) {
-      panic("each envelope has one printer")
-    }
+fn Floor.has_restarts(self, envelope: Envelope) -> Bool {
+  @lanes[Int(envelope)].restarts < @options.restarts
+}
 
-    @lanes[Int(envelope)].time_left = @options.timeout
+fn Floor.start(edit self, envelope: Envelope) {
+  started = exec.start(shell.command(@options.commands[Int(envelope)]), exec.Start {
+    ..shell.start_options(),
+    input: :pipe,
+    output: :pipe,
+  })
+
+  if not @processes.add(envelope, started, stop: exec.StopOptions { grace }) {
+    panic("each envelope has one printer")
+  }
+
+  @lanes[Int(envelope)].time_left = @options.timeout
+}
+
+fn Floor.restart(edit self, edit job: Job, envelope: Envelope, signals: SignalQueue) {
+  if @check_for_signal(edit job, signals) { return }
+  number = @lanes[Int(envelope)].restarts + 1
+  Log.line("mailroom: starting the {envelope} printer again ({number} of {@options.restarts})")
+
+  // That line waits for as long as standard error is full.
+  if @check_for_signal(edit job, signals) { return }
+  @lanes[Int(envelope)].restarts = number
+  @lanes[Int(envelope)].printer.reset()
+  @start(envelope)
+}
+
+// Returns true if the run has had a signal, even one that came since this round began.
+fn Floor.check_for_signal(edit self, edit job: Job, signals: SignalQueue) -> Bool {
+  if signals.next(wait: 0s) is some(kind) { @obey(edit job, kind) }
+  @first_signal is not none
+}
+
+fn Floor.obey(edit self, edit job: Job, signal: SignalKind) {
+  if @first_signal is none {
+    @first_signal = signal
+    @wind_down(edit job)
+  } else if signal is not :hup {
+    // A terminal that closes sends two hangups, and nobody means the second.
+    @stop_printers()
   }
 }
 
@@ -105,7 +158,7 @@ fn Floor.stop_printers(edit self) {
   for envelope in Envelope.all { @stop(envelope) }
 }
 
-// Withhold its waiting pieces first, since it may ask for more before it ends.
+// It may ask for more before it ends, but is sent nothing.
 fn Floor.stop(edit self, envelope: Envelope) {
   @processes.stop(envelope)
   @lanes[Int(envelope)].time_left = none
@@ -123,7 +176,7 @@ fn Floor.renew_time(edit self, envelope: Envelope) {
 fn Floor.stop_overdue(edit self, edit job: Job) {
   for envelope in Envelope.all {
     if @lanes[Int(envelope)].time_left is some(left) and left <= 0s {
-      @give_up(edit job, envelope, "took too long")
+      @report_stop(edit job, envelope, "took too long")
       @stop(envelope)
     }
   }
@@ -133,11 +186,11 @@ fn Floor.handle(edit self, edit job: Job, take news: children.Event<Envelope>) {
   match take news {
     :output(envelope, output) => @hear(edit job, envelope, output)
     :exited(envelope, result) => {
-      @lanes[Int(envelope)].time_left = none
-      ending = pieces.describe_end(result)
-      if result.status is not :exited(0) or @lanes[Int(envelope)].printer.has_waiting() {
-        @give_up(edit job, envelope, ending)
+      if result.status is not :exited(0) or @lanes[Int(envelope)].has_more_to_send() {
+        @report_stop(edit job, envelope, pieces.describe_end(result))
       }
+
+      @lanes[Int(envelope)].time_left = none
     }
     :error(_, _) | :writable(_) => {}
   }
@@ -146,7 +199,7 @@ fn Floor.handle(edit self, edit job: Job, take news: children.Event<Envelope>) {
 fn Floor.hear(edit self, edit job: Job, envelope: Envelope, take output: List<u8>) {
   var events = List<Event>()
   @lanes[Int(envelope)].printer.hear(output, edit events) catch fault {
-    @give_up(edit job, envelope, fault.problem)
+    @report_stop(edit job, envelope, fault.problem)
     @stop(envelope)
   }
 
@@ -157,10 +210,10 @@ fn Floor.hear(edit self, edit job: Job, envelope: Envelope, take output: List<u8
 }
 
 // What the printer was sent and hasn't confirmed is already uncertain, and stays so.
-fn Floor.give_up(edit self, edit job: Job, envelope: Envelope, problem: Str) {
+fn Floor.report_stop(edit self, edit job: Job, envelope: Envelope, problem: Str) {
   reason = "the {envelope} printer {problem}"
   Log.line("mailroom: {system.unquoted_line(reason)}")
-  @withhold_rest(edit job, envelope, reason)
+  if not @has_restarts(envelope) { @withhold_rest(edit job, envelope, reason) }
 }
 
 fn Floor.withhold_rest(edit self, edit job: Job, envelope: Envelope, reason: Str) {
@@ -175,6 +228,7 @@ fn Floor.feed(edit self, edit job: Job) {
   for envelope in Envelope.all {
     invariant every dispatch in batch { dispatch.is_listed_in(job.ledger) }
 
+    if not @lanes[Int(envelope)].has_more_to_send() { continue }
     while @lanes[Int(envelope)].printer.take_next() is some(piece) {
       invariant every dispatch in batch { dispatch.is_listed_in(job.ledger) }
 
@@ -192,7 +246,7 @@ fn Floor.feed(edit self, edit job: Job) {
   if batch.is_empty() { job.commit() } else { job.seal() }
   for dispatch in take batch { @send(job, dispatch) }
   for envelope in Envelope.all {
-    if not @lanes[Int(envelope)].printer.has_waiting() { @processes.close(envelope) }
+    if not @lanes[Int(envelope)].has_more_to_send() { @processes.close(envelope) }
   }
 }
 

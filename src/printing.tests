@@ -118,6 +118,64 @@ test "a piece that's changed in the spool is withheld, and the rest go on" with 
   })
 }
 
+test "a restarted printer fills the same tray, and never gets an uncertain piece" with scenarios {
+  scene(() => {
+    new_job(["2", "4", "2", "2", "2", "2"])
+    expect print(letter: "jam:2", options: "--restarts 1 --tray-sheets 4").stderr.lines() == [
+      "mailroom: the letter printer exited with code 1",
+      "mailroom: starting the letter printer again (1 of 1)",
+      "mailroom: the letter printer exited with code 1",
+    ]
+
+    expect paper("letter") == ["H1", "H2", "H3", "H4"]
+    expect statuses() == "confirmed uncertain confirmed uncertain withheld withheld"
+    expect rows().map(row => row.tray) == [1, 1, 1, 2, none, none]
+    expect notes()[1] == "the printer reported 1 of 2 sheets"
+  })
+}
+
+// What comes of a trouble if the printer is started again once, and has it again.
+table statuses_after_restart(trouble: Trouble) -> Str {
+  :missing             => "withheld withheld withheld withheld"
+  :out_of_paper        => "confirmed confirmed withheld withheld"
+  :hangs or :miscounts => "confirmed uncertain confirmed uncertain"
+  :reads_ahead         => "confirmed uncertain uncertain confirmed"
+  :chats               => "uncertain uncertain uncertain uncertain"
+}
+
+test "however a printer stops, it's started again" with scenarios {
+  trouble = each(Trouble.all)
+  scene(() => {
+    new_job(["2", "2", "2", "2", "20"])
+    result = print(letter: trouble.line, options: "--window 2 --restarts 1")
+    expect result.stderr.count("starting the letter printer again (1 of 1)") == 1
+    expect statuses() == "{statuses_after_restart(trouble)} confirmed"
+  })
+}
+
+test "a printer that's being stopped is sent nothing, and its successor waits" with scenarios {
+  scene(() => {
+    new_job(["2", "2", "2"])
+    expect print(letter: "late:2", options: "--printer-timeout 9s --restarts 5").stderr.lines() == [
+      "mailroom: the letter printer took too long",
+      "mailroom: the letter printer was stopped",
+      "mailroom: starting the letter printer again (1 of 5)",
+    ]
+
+    expect paper("letter") == ["H1", "H2", "H3"]
+    expect statuses() == "confirmed confirmed confirmed"
+  })
+}
+
+test "a printer that has nothing left to be sent isn't started again" with scenarios {
+  scene(() => {
+    new_job(["2", "2"])
+    expect print(letter: "jam:2", options: "--restarts 3").stderr
+      == "mailroom: the letter printer exited with code 1\n"
+    expect statuses() == "confirmed uncertain"
+  })
+}
+
 type Pages = Int where 1 <= it <= 12
 type Month = List<Pages> where it.size <= 8
 type SmallTray = Int where 1 <= it <= 12
