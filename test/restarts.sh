@@ -1,0 +1,146 @@
+#!/bin/sh
+# Starts stopped printers again, with the built program and real children.
+set -eu
+
+# check CODE ARGUMENT... expects that exit code, and the output that's on its standard input.
+check() {
+  expected=$1
+  shift
+  code=0
+  "$PROGRAM" "$@" < /dev/null > out 2> err || code=$?
+  [ "$code" = "$expected" ] || { echo "$*: exit code $code, not $expected: $(cat err)"; exit 1; }
+  diff - out
+}
+
+# new_job N has the households H1 to HN.
+new_job() {
+  rm -rf job
+  echo account,name,household,address,zip > customers.csv
+  for n in $(seq "$1"); do echo "A$n,Customer $n,H$n,$n Elm St,0210$n" >> customers.csv; done
+  check 0 new job customers.csv < /dev/null
+}
+
+# print CODE RENDERER LETTER_PRINTER FLAT_PRINTER [OPTION...]
+print() {
+  expected=$1 renderer=$2 letter=$3 flat=$4
+  shift 4
+  check "$expected" print job --renderer "$renderer" --letter "$letter" --flat "$flat" \
+    --parcel 'sh printer.sh 9 0' "$@"
+}
+
+cat > letters.sh <<'END'
+read -r row
+account=${row#*\"account\":\"}
+printf 'one\ftwo\fthree\fend %s 3\n' "${account%%\"*}"
+END
+
+cat > mixed.sh <<'END'
+read -r row
+account=${row#*\"account\":\"}
+account=${account%%\"*}
+case $account in
+  A1|A3) printf 'one\ftwo\fthree\fend %s 3\n' "$account" ;;
+  *) printf '%s\f' 1 2 3 4 5 6 7 8 9 10 11 12 13; echo "end $account 13" ;;
+esac
+END
+
+# printer.sh PIECES CODE prints that many pieces, and exits with that code.
+cat > printer.sh <<'END'
+left=$1
+while [ "$left" -gt 0 ]; do
+  echo ready
+  read -r word id tray sheets bytes || exit 0
+  read -r sides
+  echo "done $id $sheets"
+  left=$((left - 1))
+done
+exit "$2"
+END
+
+cat > balky.sh <<'END'
+if [ ! -e hung ]; then : > hung; exec sleep 8; fi
+if [ ! -e spoke ]; then : > spoke; echo toner low; exec sleep 8; fi
+exec sh printer.sh 9 0
+END
+
+good='sh printer.sh 9 0'
+
+echo "A restarted printer fills the same tray, until its restarts are used up"
+new_job 6
+print 1 'sh letters.sh' 'sh printer.sh 2 1' "$good" --tray-sheets 6 --restarts 1 <<END
+           households      pages     sheets
+confirmed           4         12          8
+withheld            2          6          4
+uncertain           0          0          0
+total               6         18         12
+END
+diff - err <<END
+mailroom: the letter printer exited with code 1
+mailroom: starting the letter printer again (1 of 1)
+mailroom: the letter printer exited with code 1
+END
+
+check 1 mail job 1 <<END
+           households      pages     sheets
+confirmed           4         12          8
+withheld            2          6          4
+uncertain           0          0          0
+total               6         18         12
+Mailed: 1 tray, 3 pieces.
+END
+
+cat > one-left <<END
+           households      pages     sheets
+confirmed           5         15         10
+withheld            1          3          2
+uncertain           0          0          0
+total               6         18         12
+Mailed: 1 tray, 3 pieces.
+END
+print 1 'sh letters.sh' 'sh printer.sh 1 1' "$good" < one-left
+echo 'mailroom: the letter printer exited with code 1' | diff - err
+
+print 1 'sh letters.sh' 'sh printer.sh 0 0' "$good" --restarts 3 < one-left
+grep -q 'starting the letter printer again (3 of 3)' err
+
+print 2 'sh letters.sh' "$good" "$good" --restarts -1 < /dev/null
+grep -q -- --restarts err
+
+echo "Each printer has its own count, whatever stops it"
+new_job 4
+print 0 'sh mixed.sh' 'sh printer.sh 1 0' 'exec sh balky.sh' --printer-timeout 2s --restarts 2 <<END
+           households      pages     sheets
+confirmed           4         32         18
+withheld            0          0          0
+uncertain           0          0          0
+total               4         32         18
+END
+grep -q 'starting the letter printer again (1 of 2)' err
+grep -q 'starting the flat printer again (2 of 2)' err
+
+cat > unprinted <<END
+           households      pages     sheets
+confirmed           0          0          0
+withheld            1          3          2
+uncertain           0          0          0
+total               1          3          2
+END
+
+echo "A new printer waits for all of the old one, and the reprint list gives the last stop"
+cat > stubborn.sh <<'END'
+exec 9> lock
+flock -n 9 || : > overlapped
+echo >> starts
+trap '' TERM
+setsid sleep 20 &
+case $(wc -l < starts) in
+  1) echo toner low; wait ;;
+  2) kill -KILL $$ ;;
+  *) exit 7 ;;
+esac
+END
+new_job 1
+print 1 'sh letters.sh' 'exec sh stubborn.sh' "$good" --restarts 2 < unprinted
+[ ! -e overlapped ]
+[ "$(wc -l < starts)" = 3 ]
+grep -q 'the letter printer exited with code 7$' job/reprint.csv
