@@ -75,7 +75,7 @@ pub fn print_all(
   }
 
   var round_began = Clock.monotonic()
-  while not floor.processes.is_empty() {
+  while not floor.processes.is_empty() or Envelope.all.any(kind => floor.needs_restart(kind)) {
     wait = floor.lanes.map(lane => min(lane.time_left else tick, tick)).min() else tick
     (_, signal) = tasks.race(() => floor.processes.wait(), () => signals.next(wait))
     now = Clock.monotonic()
@@ -83,14 +83,14 @@ pub fn print_all(
     round_began = now
 
     if signal is some(kind) { floor.obey(edit job, kind) }
-    while floor.processes.next() is some(news) { floor.handle(edit job, news) }
+    floor.handle_news(edit job)
     floor.stop_overdue(edit job)
     for envelope in Envelope.all {
-      if floor.needs_start(envelope) and floor.has_restarts(envelope) {
-        floor.restart(edit job, envelope, signals)
-      }
+      if floor.needs_restart(envelope) { floor.restart(edit job, envelope, signals) }
     }
 
+    // A start that failed is news at once, and `wait` reads from no printer while there's news.
+    floor.handle_news(edit job)
     floor.feed(edit job)
   }
 
@@ -100,6 +100,10 @@ pub fn print_all(
 // It has pieces that were never sent, and no process. Hear all of the news before asking.
 fn Floor.needs_start(self, envelope: Envelope) -> Bool {
   @lanes[Int(envelope)].printer.has_waiting() and not @processes.has(envelope)
+}
+
+fn Floor.needs_restart(self, envelope: Envelope) -> Bool {
+  @needs_start(envelope) and @has_restarts(envelope)
 }
 
 fn Floor.has_restarts(self, envelope: Envelope) -> Bool {
@@ -180,6 +184,10 @@ fn Floor.stop_overdue(edit self, edit job: Job) {
       @stop(envelope)
     }
   }
+}
+
+fn Floor.handle_news(edit self, edit job: Job) {
+  while @processes.next() is some(news) { @handle(edit job, news) }
 }
 
 fn Floor.handle(edit self, edit job: Job, take news: children.Event<Envelope>) {

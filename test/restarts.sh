@@ -108,15 +108,40 @@ grep -q -- --restarts err
 
 echo "Each printer has its own count, whatever stops it"
 new_job 4
-print 0 'sh mixed.sh' 'sh printer.sh 1 0' 'exec sh balky.sh' --printer-timeout 2s --restarts 2 <<END
+cat > all-four <<END
            households      pages     sheets
 confirmed           4         32         18
 withheld            0          0          0
 uncertain           0          0          0
 total               4         32         18
 END
+print 0 'sh mixed.sh' 'sh printer.sh 1 0' 'exec sh balky.sh' --printer-timeout 2s --restarts 2 \
+  < all-four
 grep -q 'starting the letter printer again (1 of 2)' err
 grep -q 'starting the flat printer again (2 of 2)' err
+
+echo "The others carry on while the system refuses to start a printer"
+# The letter printer takes away the shell, and the flat printer puts it back once it's done.
+mkdir bin
+ln -s /bin/sh bin/sh
+cat > takes.sh <<END
+PATH='$PATH'
+if [ -e restored ]; then exec $good; fi
+until [ -e running ]; do sleep 0.02; done
+rm bin/sh
+END
+cat > restores.sh <<END
+PATH='$PATH'
+: > running
+until grep -q "couldn't be run" err; do sleep 0.02; done
+$good
+: > restored
+ln -s /bin/sh bin/sh
+END
+new_job 4
+PATH=$PWD/bin "$PROGRAM" print job --renderer 'sh mixed.sh' --letter 'sh takes.sh' \
+  --flat 'sh restores.sh' --parcel "$good" --restarts 100000 > out 2> err || tail -3 err
+diff all-four out
 
 cat > unprinted <<END
            households      pages     sheets
