@@ -39,6 +39,7 @@ The owner has accepted two limits on these, which README.md must keep telling us
 - SIGTERM acts as Ctrl-C does. So does a hangup, but it never counts as the second signal, which stops the printers.
 - A printer that stops, for any cause, is started again as soon as it has ended, up to `--restarts` times in a run. Each printer has its own count, which progress doesn't reset. What it had confirmed stays confirmed, whatever its exit code.
 - If the system refuses to start a printer again, that uses a restart, and the next try comes within a second.
+- A printer that's still there 10 s after SIGKILL isn't started again, and the reprint list says that it couldn't be killed.
 - A restarted printer fills the same tray, with a full timeout and window. What the old one asked for, or left half said, counts for nothing.
 - Once a printer's restarts are used up, the reprint list gives its last stop as the reason. If a signal prevents a restart, the reason is "the run was stopped".
 - A printer that has timed out is sent nothing more, but may still confirm what it has in the 3 s before it's killed.

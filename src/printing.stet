@@ -199,6 +199,11 @@ fn Floor.handle(edit self, edit job: Job, take news: children.Event<Envelope>) {
       }
 
       @lanes[Int(envelope)].time_left = none
+
+      // It outlasted SIGKILL, as it may when it's stuck in a driver, so no other copy may start.
+      if result.stop_result is some(:timed_out) {
+        @withhold_rest(edit job, envelope, "the {envelope} printer couldn't be killed")
+      }
     }
     :error(_, _) | :writable(_) => {}
   }

@@ -1,5 +1,7 @@
+import system { FakeDisk }
 import server/scenarios { read_file, start_command, wait, write_file }
 import ./fakes { new_job, notes, paper, print, print_command, rows, scene, statuses }
+import ./helpers { households_of, piece_of }
 
 test "each piece goes whole to its printer, in postal order, and fills trays" with scenarios {
   scene(() => {
@@ -174,6 +176,23 @@ test "a printer that has nothing left to be sent isn't started again" with scena
       == "mailroom: the letter printer exited with code 1\n"
     expect statuses() == "confirmed uncertain"
   })
+}
+
+// No fake can outlast SIGKILL, so this gives the floor that news itself.
+test "a printer is started again only if it was seen to end"
+    with Fs, Disk, FileInfo, FileControl = FakeDisk.new() {
+  has_ended = each(true, false)
+  job.create("job", households_of("A1,Ann,H1,1 Elm St,10000"))
+  var job = Job.open("job")
+  spool = Spool.create("spool")
+  printer = Printer.new([spool.put(0, piece_of("H1", sheets: 1))], 1)
+  options = Options { commands: [], tray_sheets: 1, window: 1, timeout: 1s, restarts: 1 }
+  var floor = Floor { options, spool, lanes: [Lane { printer }], processes: Children.new(0) }
+
+  stop_result: exec.StopResult = if has_ended { :killed(9) } else { :timed_out }
+  floor.handle(edit job, :exited(:letter, exec.RunResult { status: :canceled, stop_result }))
+  expect floor.needs_restart(:letter) == has_ended
+  expect has_ended or job.ledger.fates[0] is :withheld("the letter printer couldn't be killed", _)
 }
 
 type Pages = Int where 1 <= it <= 12
