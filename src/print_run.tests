@@ -209,6 +209,20 @@ test "whatever fails, the lists are true and nothing is printed twice" with scen
   })
 }
 
+test "whatever fails while a printer is started again, nothing is printed twice" with scenarios {
+  set_time_limit(120s)
+  scene(() => {
+    new_job(["1", "1", "1"])
+    result = simulate(() => print(letter: "jam:1", options: "--restarts 1"))
+    expect result.stderr.count("starting") <= 1 and paper("letter").size <= 2
+
+    power_loss()
+    _ = print()
+    check_against_paper()
+    expect rows("reprint.csv").is_empty()
+  })
+}
+
 test "two runs at once print each piece once" with scenarios {
   set_time_limit(120s)
   scene(() => {

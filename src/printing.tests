@@ -169,6 +169,19 @@ test "a printer that's being stopped is sent nothing, and its successor waits" w
   })
 }
 
+test "each start has a full timeout, and the other printers carry on meanwhile" with scenarios {
+  scene(() => {
+    new_job(["2", "2", "2", "2", "20"])
+    run = start_command(
+      print_command(letter: "hang:1", options: "--printer-timeout 5s --restarts 2")
+    )
+    wait(15s)
+    expect run.exit_code() is none and run.wait_for_exit(1s) == 1
+    expect statuses() == "uncertain uncertain uncertain withheld confirmed"
+    expect notes()[3] == "the letter printer took too long"
+  })
+}
+
 test "a printer that has nothing left to be sent isn't started again" with scenarios {
   scene(() => {
     new_job(["2", "2"])
@@ -199,14 +212,22 @@ type Pages = Int where 1 <= it <= 12
 type Month = List<Pages> where it.size <= 8
 type SmallTray = Int where 1 <= it <= 12
 type Jam = Int where 1 <= it <= 9
+type FewRestarts = Int where 0 <= it <= 3
 
-test "matches a simple model of one printer" (month: Month, limit: SmallTray, jam: Jam)
-    with scenarios {
+test "matches a simple model of one printer" (
+  month: Month,
+  limit: SmallTray,
+  jam: Jam,
+  restarts: FewRestarts,
+) with scenarios {
   set_time_limit(120s)
+
+  // Each start jams on its piece with the number `jam`.
+  most_sent = jam * (1 + restarts)
   var expected = List<(Text, Int?)>(), sent = 0, tray = 0, room = 0
   for pages in month {
     sheets = pages.ceil_div(2)
-    if sheets > limit or sent == jam {
+    if sheets > limit or sent == most_sent {
       expected.push(("withheld", none))
       continue
     }
@@ -214,14 +235,15 @@ test "matches a simple model of one printer" (month: Month, limit: SmallTray, ja
     if sheets > room { (tray, room) = (tray + 1, limit) }
     room -= sheets
     sent += 1
-    expected.push((if sent == jam { "uncertain" } else { "confirmed" }, tray))
+    expected.push((if sent % jam == 0 { "uncertain" } else { "confirmed" }, tray))
   }
 
   names = month.map(pages => "{pages}")
   scene(() => {
     new_job(names.map(name => name[..]))
-    _ = print(letter: "jam:{jam}", options: "--tray-sheets {limit}")
+    result = print(letter: "jam:{jam}", options: "--tray-sheets {limit} --restarts {restarts}")
     expect rows().map(row => (row.status, row.tray)) == expected
     expect paper("letter").size == sent
+    expect result.stderr.count("starting") == max(sent.ceil_div(jam) - 1, 0)
   })
 }

@@ -45,6 +45,14 @@ expect_count 1 ,uncertain,
 expect_count 999 ,confirmed,
 audit
 
+echo "A printer that keeps jamming is started again, and each jam costs one piece"
+new_job 300
+expect_exit 1 print "$renderer" "$printer --jam-after 100" --restarts 1000
+expect_count "$(grep -c 'paper jam' err)" ,uncertain,
+expect_count 0 ,withheld,
+grep -q 'starting the letter printer again (3 of 1000)' err
+audit
+
 echo "Renderers that are cut short by a pipeline, never stop writing, or are missing"
 new_job 3
 expect_exit 1 print "$renderer | head -c -2" "$printer"

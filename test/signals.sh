@@ -49,3 +49,32 @@ start_printing
 wait "$pid" || [ $? = 1 ]
 [ "$(wc -l < job/reprint.csv)" = 1 ]
 audit
+
+echo "A signal that comes while standard error is full still prevents a restart"
+"$PROGRAM" demo-customers --households 5 > customers.csv
+mkfifo pipe
+
+# The printer fills the pipe but for that many pages, and a line waits until a whole page is free.
+# So the signal comes during the line about the stop, or during the one about starting again.
+cat > fills.py <<'END'
+import fcntl, mmap, os, sys
+os.write(2, b"\n" * (fcntl.fcntl(2, fcntl.F_GETPIPE_SZ) - int(sys.argv[1]) * mmap.PAGESIZE))
+END
+for room in 0 1; do
+  rm -rf job starts filled
+  "$PROGRAM" new job customers.csv
+  "$PROGRAM" print job --renderer '"$PROGRAM" demo-renderer' --flat "$printer" --parcel "$printer" \
+    --letter "echo >> starts; python3 fills.py $room; : > filled; exit 1" --restarts 1 \
+    > out 2> pipe &
+  pid=$!
+  exec 3< pipe
+  until [ -e filled ]; do
+    kill -0 "$pid"
+    sleep 0.02
+  done
+  sleep 0.5
+  kill -TERM "$pid"
+  grep . <&3 > err
+  expect_end 143
+  [ "$(wc -l < starts)" = 1 ]
+done
