@@ -45,6 +45,9 @@ fn Printer.fresh(take waiting: Deque<Spooled>, window: Count, max_line_bytes: Si
 // Begins the conversation again, for a new process. It gets only the pieces that were never sent,
 // since the unconfirmed ones may be on paper.
 pub fn Printer.reset(edit self) {
+  claim @waiting.items() == (old @waiting).items() and @window == old @window
+  claim @unconfirmed.size == 0 and @requests == 0
+
   waiting = @take_waiting()
   self = Printer.fresh(waiting, @window, @max_line_bytes)
 }

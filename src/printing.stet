@@ -63,6 +63,14 @@ pub fn print_all(
   options: Options,
   signals: SignalQueue,
 ) -> SignalKind? {
+  // A printer is started at most once, and then `restarts` times more.
+  claim never uses exec.start except [Floor.start]
+  claim every envelope in Envelope.all { starts_of(envelope) <= 1 + options.restarts }
+
+  // None is started once a signal has been read, or while its last process is known to be there.
+  claim before Floor.start(_, _) { not has_read_signal() }
+  claim before Floor.start(floor, envelope) { not floor.processes.has(envelope) }
+
   lanes = Envelope.all.map(envelope => {
     own = printable.filter(piece => envelope_for(piece.extent.sheets) == envelope)
     Lane { printer: Printer.new(own, options.window) }
@@ -70,12 +78,23 @@ pub fn print_all(
 
   // The window limits what's queued for a printer.
   var floor = Floor { options, spool, lanes, processes: Children.new(system.no_limit) }
-  for envelope in Envelope.all {
+  for at, envelope in Envelope.all {
+    invariant every lane in floor.lanes { lane.restarts == 0 }
+    invariant every other in Envelope.all {
+      starts_of(other) <= if Int(other) < at { 1 } else { 0 }
+    }
+
     if floor.needs_start(envelope) { floor.start(envelope) }
   }
 
   var round_began = Clock.monotonic()
   while not floor.processes.is_empty() or Envelope.all.any(kind => floor.needs_restart(kind)) {
+    invariant floor.options == options and floor.lanes.size == 3
+    invariant if has_read_signal() { floor.first_signal is not none }
+    invariant every envelope in Envelope.all {
+      starts_of(envelope) <= 1 + floor.lanes[Int(envelope)].restarts <= 1 + options.restarts
+    }
+
     wait = floor.lanes.map(lane => min(lane.time_left else tick, tick)).min() else tick
     (_, signal) = tasks.race(() => floor.processes.wait(), () => signals.next(wait))
     now = Clock.monotonic()
@@ -86,6 +105,11 @@ pub fn print_all(
     floor.handle_news(edit job)
     floor.stop_overdue(edit job)
     for envelope in Envelope.all {
+      invariant if has_read_signal() { floor.first_signal is not none }
+      invariant every other in Envelope.all {
+        starts_of(other) <= 1 + floor.lanes[Int(other)].restarts <= 1 + options.restarts
+      }
+
       if floor.needs_restart(envelope) { floor.restart(edit job, envelope, signals) }
     }
 
@@ -95,6 +119,12 @@ pub fn print_all(
   }
 
   floor.first_signal
+}
+
+spec fn starts_of(envelope: Envelope) -> Int { Floor.start(_, envelope).calls.size }
+
+spec fn has_read_signal() -> Bool {
+  any SignalQueue.next(_, _) returned signal { signal is not none }
 }
 
 // It has pieces that were never sent, and no process. Hear all of the news before asking.
@@ -111,6 +141,8 @@ fn Floor.has_restarts(self, envelope: Envelope) -> Bool {
 }
 
 fn Floor.start(edit self, envelope: Envelope) {
+  claim exec.start.calls.size <= 1
+
   started = exec.start(shell.command(@options.commands[Int(envelope)]), exec.Start {
     ..shell.start_options(),
     input: :pipe,
@@ -125,6 +157,8 @@ fn Floor.start(edit self, envelope: Envelope) {
 }
 
 fn Floor.restart(edit self, edit job: Job, envelope: Envelope, signals: SignalQueue) {
+  claim before Floor.start(_, _) { last SignalQueue.next(_, _) returned none }
+
   if @check_for_signal(edit job, signals) { return }
   number = @lanes[Int(envelope)].restarts + 1
   Log.line("mailroom: starting the {envelope} printer again ({number} of {@options.restarts})")
@@ -143,6 +177,8 @@ fn Floor.check_for_signal(edit self, edit job: Job, signals: SignalQueue) -> Boo
 }
 
 fn Floor.obey(edit self, edit job: Job, signal: SignalKind) {
+  claim @first_signal is not none
+
   if @first_signal is none {
     @first_signal = signal
     @wind_down(edit job)
