@@ -41,7 +41,8 @@ Then record that the first two trays have left, with `mailroom mail january 1 2`
 - `print JOB` renders and prints the reprint list, which at first has every household. A letter
   holds up to 6 sheets, a flat up to 50, and a parcel the rest. A tray holds 500 sheets unless you
   pass `--tray-sheets`, and `print --help` lists the other options. Ctrl-C lets the printers finish
-  what they have, and a second one stops them.
+  what they have, and a second one stops them. With `--restarts N`, each printer that stops is
+  started again, up to N times in the run.
 - `settle JOB HOUSEHOLD found` confirms an uncertain piece that's whole and in its place in the
   tray. `settle JOB HOUSEHOLD destroyed` takes an uncertain or confirmed piece out of its tray, and
   makes it withheld.
@@ -79,7 +80,7 @@ Both are shell lines, and their standard error is passed through.
 **A renderer** is started for each customer, and reads their row as a line of JSON. It writes its
 pages, each ending in a form feed, then the line `end ACCOUNT PAGES`, and exits with 0.
 
-**A printer** is started once in a run, if it has any pieces. It writes lines:
+**A printer** is started if it has any pieces. It writes lines:
 
 | Line | Meaning |
 |-|-|
@@ -91,6 +92,14 @@ For each piece it reads the line `piece HOUSEHOLD TRAY SHEETS BYTES`, then that 
 line `end HOUSEHOLD`. The bytes are two sides for each sheet, each ending in a form feed. Its input
 ends when there are no more pieces. If it writes anything else, or makes no progress for
 `--printer-timeout`, it's stopped, and the other printers carry on.
+
+**A printer that stops,** for any cause, leaves the pieces that it was sent and didn't confirm as
+uncertain. The rest go on the reprint list, unless it has `--restarts` left. Then its command is
+started again as soon as the old one has ended, and standard error says so. The new one fills the
+same tray, beginning with the first piece that was never sent. **It's never sent the uncertain
+pieces,** which keep their places in the tray until a person settles them. So a printer that jams at
+every start can leave up to `--window` more each time. No printer is started again after Ctrl-C,
+SIGTERM or a hangup, or if nothing is left to send it.
 
 ## What's proved, and what's tested
 Proved, for calls that don't panic:
@@ -119,6 +128,11 @@ Proved, for calls that don't panic:
   printer for its envelope, with the id, tray number and sheet count that the ledger has, and with
   bytes that have the SHA-256 of the piece that was spooled. That each printer is started with its
   own command, and gets its pieces in the tray's order, is only tested.
+- **Restarts.** In a run, each printer is started at most once more than the limit on restarts. None
+  is started once the printing loop has read a signal, and it looks for one before each restart. None
+  is started while its last process is known to be there. The rules for sending hold across restarts.
+  That the limit is `--restarts`, that a stopped printer is in fact started again, and that all of the
+  old one's processes have ended by then, are only tested.
 - **The journal.** Replaying the bytes that a command has saved gives the ledger that it had then,
   even with an unfinished line after them. Whatever else follows them, replay keeps all of their
   records or refuses the job. The proof stops at the file: it supposes that the disk gives back what
@@ -145,6 +159,7 @@ model, and run under simulated faults.
 
 Not covered: restoring an older copy of the whole job folder, or a journal that loses lines between a
 crash and the next report. A piece that was sent can then be printed again, and a pull or a mailing
-can be forgotten.
+can be forgotten. Nor does a restart wait for a process that mailroom can't kill or track, such as one
+that a printer runs under sudo.
 
 With the demo commands on four cores, 20,000 households (280,000 pages) took about a minute and 26 MB.
