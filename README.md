@@ -102,16 +102,22 @@ every start can leave up to `--window` more each time. No printer is started aga
 SIGTERM or a hangup, or if nothing is left to send it.
 
 ## What's proved, and what's tested
-Proved, for calls that don't panic:
+The *ledger* is what the journal says of each household and tray, and the *spool* is where rendered
+pieces wait. The proofs are about the ledger and what's sent to the printers, and take a printer's word
+for what's on paper. They rule out wrong steps. That a run goes on to print all that it can is only
+tested.
+
+Proved, unless the program stops with an internal error (a panic):
 - **Households.** Each customer is in exactly one household, no two households have the same id, and
-  a job starts with them in postal order. Customers are refused just if an account is repeated or a
-  household has two addresses. Reading them from CSV is only tested.
+  a job starts with them in postal order. Customers whose rows are valid are refused if an account is
+  repeated or a household has two addresses, and not otherwise. Reading and checking the rows is only
+  tested.
 - **Pieces.** A piece is made only if each of the household's renderers exited with 0 and signed off
   with its own account and page count. It holds just those pages, and its counts are theirs. Giving
   each renderer its customer is only tested.
-- **Trays.** In the ledger, no tray exceeds its sheet limit. Each holds one kind of envelope, in the
-  order of the job's households. That the limit is `--tray-sheets`, and where one envelope's sheet
-  counts end and the next one's begin, are only tested.
+- **Trays.** In the ledger, no tray exceeds its sheet limit. Each holds one kind of envelope, in
+  postal order. That the limit is `--tray-sheets`, and that a letter holds up to 6 sheets and a flat up
+  to 50, are only tested.
 - **Statuses.** The ledger has one status for each household, and a confirmed or uncertain one is in
   exactly one tray. Only a withheld household can be sent. It's withheld again only by a `settle …
   destroyed` that names it or a `scrap` that names its tray, and confirmed only by `settle … found`
@@ -123,31 +129,34 @@ Proved, for calls that don't panic:
 - **Mailing.** A tray is mailed only by a `mail` that names it, and only if it has pieces, all
   confirmed and none pulled. From then on it never changes, and its households stay confirmed, so
   none is sent again.
-- **Sending.** A piece is sent at most once for each time that it leaves the reprint list, and only
-  once the synced journal has it as uncertain, and would without its last line. It goes to the
-  printer for its envelope, with the id, tray number and sheet count that the ledger has, and with
-  bytes that have the SHA-256 of the piece that was spooled. That each printer is started with its
-  own command, and gets its pieces in the tray's order, is only tested.
-- **Restarts.** In a run, each printer is started at most once more than the limit on restarts. None
-  is started once the printing loop has read a signal, and it looks for one before each restart. None
-  is started while its last process is known to be there. The rules for sending hold across restarts.
-  That the limit is `--restarts`, that a stopped printer is in fact started again, and that all of the
-  old one's processes have ended by then, are only tested.
-- **The journal.** Replaying the bytes that a command has saved gives the ledger that it had then,
-  even with an unfinished line after them. Whatever else follows them, replay keeps all of their
-  records or refuses the job. The proof stops at the file: it supposes that the disk gives back what
-  was synced, and that nobody else writes there. Locking, telling damage from a torn write, and
-  noticing lost lines are only tested.
+- **Sending.** A piece is sent at most once each time that it leaves the reprint list, even if its
+  printer is restarted. Before it's sent, the journal on the disk has it as uncertain, and still would
+  if its last line were lost. It goes to the printer for its envelope, with the id, tray number and
+  sheet count that the ledger has. That each printer is started with its own command, and gets its
+  pieces in the tray's order, is only tested.
+- **Restarts.** No printer is restarted more often in a run than the limit allows, or once mailroom
+  has noticed a signal while printing. That the limit is `--restarts`, and that Ctrl-C, SIGTERM and a
+  hangup are noticed, are only tested. Two copies of a printer must never run at once. It's proved
+  that a new one starts only after mailroom has seen the old one exit, or has given up on killing it.
+  That all of its processes have ended, and that there's no restart after giving up, are only tested.
+- **The journal.** The next command reads back the ledger that the last one saved, even if a crash
+  left an unfinished line at the end. If anything else has been added, it keeps all that was saved or
+  refuses the job. The proof supposes that the disk gives back what was synced, and that nobody else
+  writes to the file. Locking, telling damage from an unfinished line, and noticing lost lines are only
+  tested.
 - **Reports.** Read as CSV, households.csv has one row for each household, with its id and status,
-  and reprint.csv has just the withheld who aren't pulled. A mailed tray has no ticket. Any other's
-  has the line READY TO MAIL just if the tray has pieces, all confirmed and none pulled. The other
-  columns and lines, mailed.csv and the totals are only tested.
+  and reprint.csv has exactly the withheld who aren't pulled. A mailed tray has no ticket. Any other
+  tray's ticket says READY TO MAIL exactly when the tray has pieces, all confirmed and none pulled. The
+  other columns and lines, mailed.csv and the totals are only tested.
 - **No stale reports.** The reports are removed before the ledger changes. They're written only once
-  the journal is synced and its last record has no events, so losing that line changes none of them.
+  the journal is on the disk, and would still be true if it lost its last line.
 
-Checked at run time: a spooled piece has the hash that it was saved with, and the id of the household
-that it's recorded for. Each line of the journal has its checksum and number. The ledger accepts
-every event that's recorded, and a job isn't committed again after a write has failed.
+Checked on every call, which the rules above rely on:
+- Each change to the ledger is checked against the rules for trays, statuses, pulls and mailing, and
+  each piece against its household's id. The program panics rather than break one of those, or write to
+  a journal after a write has failed. That it never has to is only tested.
+- A piece is withheld if its SHA-256 has changed in the spool.
+- Each line of the journal has to have the right checksum and number.
 
 Only tested: timeouts, signals, a full disk, the spool's privacy and the demo commands. Simulated
 kills, power cuts, disk faults and two runs at once never print a piece twice. The scripts in test/
@@ -159,7 +168,11 @@ model, and run under simulated faults.
 
 Not covered: restoring an older copy of the whole job folder, or a journal that loses lines between a
 crash and the next report. A piece that was sent can then be printed again, and a pull or a mailing
-can be forgotten. Nor does a restart wait for a process that mailroom can't kill or track, such as one
-that a printer runs under sudo.
+can be forgotten.
+
+A restart doesn't wait for a process that mailroom can't kill or track, so the old printer may go on
+printing beside the new one. That can happen under sudo, or if someone kills the `stet-exec` process
+that mailroom runs above each printer (see REVIEWS.md). Nor does a new `print` wait for the printers of
+a run that was killed.
 
 With the demo commands on four cores, 20,000 households (280,000 pages) took about a minute and 26 MB.
