@@ -92,3 +92,62 @@ These are known or look deliberate, but could hurt.
   1,500 on the reprint list with "too many files are open". With `--jobs 1000` the run ended with 2.
 - **The two accepted limits are as README.md says.** An older copy of the folder, and a journal cut
   after a kill, each printed pieces twice with no warning.
+
+## 2027-01-07, a second look, at 1a61f3f
+One small bug, in rendering. Nothing was printed twice, and no record was lost. Bugs 1 and 2 above are
+still open, since the code hasn't changed.
+
+### What was tried
+All of it was on the built program, in places that the review above left out.
+- 360 runs with a real system call made to fail, or a kill or a signal at it, by `strace`: each sync,
+  write, rename, removal and start of a child in turn. After each, the job opened, no report was stale,
+  and another `print` left nothing withheld and nothing on paper twice. Also syncs of 1.5 s each.
+- A real terminal: Ctrl-C, Ctrl-Z and `bg`, a closed window, `nohup`, and Ctrl-C with `| tee`. 140 runs
+  ended by `timeout`, and printers that needed 70 s to finish after SIGTERM. None left a piece uncertain.
+- A journal flipped, split, zeroed and cut at each of its 1,394 bytes. Each gave the same totals or
+  was refused.
+- `mail`, `pull`, `scrap`, `settle` and `report` racing on one tray, and three `new`s on one folder.
+- Jobs made by builds of 4a43e6c and 49efeb2, then mailed, scrapped and printed by this one.
+- 40,000 households printed, also in one tray with `--window 100000`, and rendering begun on 600,000.
+  Suspensions during rendering, 60 MB statements among small ones, and the largest value of each number.
+- Repeated and extra CSV columns, paths that aren't UTF-8, a report that's a link, and README.md's demo.
+- Not tried: real power cuts, other users, and a spool that's a mount point.
+
+### Bug 3: a household that has already failed costs a full timeout, or 64 MiB, for each account
+**Input.** A business with 60 accounts in one household, whose name makes the renderer hang or loop.
+In an empty folder:
+
+```sh
+cat > render.sh <<'END'
+read -r row; a=${row#*\"account\":\"}
+case $row in *Acme*) exec "$@";; esac
+printf '\f\f\fend %s 3\n' "${a%%\"*}"
+END
+{ echo account,name,household,address,zip; echo A1,Ann,H1,1 Elm St,02101
+  seq 60 | sed 's/.*/B&,Acme,BIG,9 Oak St,02101/'; } | mailroom new job -
+try() { /usr/bin/time -f '%e s, %M KB' mailroom print job --flat x --parcel x \
+  --letter 'mailroom demo-printer paper' --jobs 16 "$@"; }
+try --renderer 'sh render.sh sleep 999' --render-timeout 1s
+try --renderer 'sh render.sh yes'
+```
+
+**Right answer.** BIG is withheld and H1 is printed, in seconds, and in about the memory that one
+runaway renderer takes (70 MB). NOTES.md says that one failed statement holds back the household's
+others, so the answer is known once B1 has failed. The reprint list names only B1.
+
+**What it did.** The lists were right, but the first `print` took 60 s, and H1 waited for all of it.
+At the default `--render-timeout`, that would be an hour with every printer idle. The second took
+4 GB, and that grows by 64 MiB with each account, so a few hundred would be more than most machines have.
+
+### For the owner to decide
+- **Any command deletes whatever is at JOB/spool, without a word.** After `mkdir job/spool` and putting
+  a file in it, even a refused `release` removed both. `new` checks for that name, but only at the
+  start, and README.md doesn't say that it's reserved. A link there, as to a larger or an encrypted
+  disk, is removed too, and the statements wait on the job's own disk.
+- **Extra columns in the customer file are dropped, without a word.** Two rows of one household whose
+  `address2` was `Apt 1` and `Apt 2` were accepted as one address, for one envelope. The renderer gets
+  only the five columns, so it can't print the apartment. Should `new` refuse them, or pass them on?
+- **A printer that's logged by `| tee log` can't confirm in its last 3 s.** SIGTERM goes to the whole
+  pipeline, and ends `tee`. Bug 2's `late.sh`, with one `ready` and a tiny piece, confirmed H1 when run
+  alone, and left it uncertain through `tee` or `cat`.
+- **`--jobs` doesn't apply within a household.** 200 accounts at 0.1 s each took 22 s with `--jobs 16`.
