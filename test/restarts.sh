@@ -169,3 +169,28 @@ print 1 'sh letters.sh' 'exec sh stubborn.sh' "$good" --restarts 2 < unprinted
 [ ! -e overlapped ]
 [ "$(wc -l < starts)" = 3 ]
 grep -q 'the letter printer exited with code 7$' job/reprint.csv
+
+echo "A printer whose stet-exec is killed never prints beside a new one"
+cat > twin.sh <<'END'
+# The first copy takes a piece, kills the process above it, and works for 2 s more.
+# A second copy prints only if the first is still at work.
+if [ -e twin-lock ]; then
+  flock -w 0.5 twin-lock true && exit 1
+  exec sh printer.sh 9 0
+fi
+exec 9> twin-lock; flock 9
+echo ready
+read -r word id tray sheets bytes; read -r sides
+case $(tr '\0' ' ' < /proc/$PPID/cmdline) in stet-exec*) kill -KILL $PPID;; esac
+sleep 2
+exit 1
+END
+new_job 3
+print 1 'sh letters.sh' 'exec sh twin.sh' "$good" --restarts 1 <<END
+           households      pages     sheets
+confirmed           0          0          0
+withheld            2          6          4
+uncertain           1          3          2
+total               3          9          6
+Look for H1 in tray 1: the printer reported 0 of 2 sheets.
+END
