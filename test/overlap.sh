@@ -1,0 +1,99 @@
+#!/bin/sh
+# Ends a printer in each way, with each kind of process at work below it. None of it may be left
+# when the next copy starts or the run ends, and nothing else may be killed.
+set -eu
+
+cat > render.sh <<'END'
+read -r row
+account=${row#*\"account\":\"}
+case $row in *Large*) pages=13 ;; *) pages=1 ;; esac
+printf '%s\f' $(seq $pages)
+echo "end ${account%%\"*} $pages"
+END
+
+cat > prints.sh <<'END'
+while echo ready; read -r word id tray sheets bytes; do
+  read -r sides
+  echo "done $id $sheets"
+done
+END
+
+# It holds the lock for as long as it lives, and shares no pipe with mailroom.
+cat > work.sh <<'END'
+exec < /dev/null > /dev/null 2>&1 9> lock
+trap '' TERM HUP
+flock 9
+: > working
+if [ "$1" = forks ]; then
+  for _ in $(seq 50); do (setsid sleep 30 &); sleep 0.02; done
+fi
+sleep 30
+END
+
+# letter.sh WORKER END
+cat > letter.sh <<'END'
+if [ -e working ]; then
+  flock -n lock true || : > overlapped
+  exec sh ../prints.sh
+fi
+
+case $1 in
+  pipeline) sleep 30 | sh ../work.sh stays & ;;
+  daemon) (setsid sh ../work.sh stays &) ;;
+  nested) sh -c 'setsid sh -c "setsid sh ../work.sh stays; :"; :' & ;;
+  forking) sh ../work.sh forks & ;;
+esac
+
+until [ -e working ]; do sleep 0.02; done
+case $2 in
+  exits) exit 1 ;;
+  killed) kill -KILL $$ ;;
+  group-killed) kill -KILL 0 ;;
+  parent-killed) kill -KILL $PPID ;;
+  parent-killed-in-stop) trap 'kill -KILL $PPID' TERM; echo toner low ;;
+esac
+sleep 30 & wait
+END
+
+cat > linger.sh <<'END'
+timeout 60 sh -c 'until grep -q "the letter printer" err; do sleep 0.05; done'
+sleep 0.5
+END
+
+cat > customers.csv <<'END'
+account,name,household,address,zip
+A1,Small,H1,1 Elm St,02101
+A2,Large,H2,2 Elm St,02102
+END
+
+# try WORKER END RESTARTS
+try() {
+  mkdir "$1-$2-$3"
+  cd "$1-$2-$3"
+  "$PROGRAM" new job ../customers.csv
+
+  # Mailroom inherits a child from its shell, as it does after `2> >(tee log)`. That and the flat
+  # printer are still there when the letter printer ends.
+  sh -c '(sh ../linger.sh && : > spared) & exec "$@"' sh \
+    "$PROGRAM" print job --renderer 'sh ../render.sh' --letter "exec sh ../letter.sh $1 $2" \
+    --flat 'sh ../linger.sh && sh ../prints.sh' --parcel false --restarts "$3" > out 2> err \
+    || [ $? = 1 ]
+
+  [ ! -e overlapped ] || echo "$*: two copies ran at once"
+  flock -n lock true || echo "$*: the printer outlasted the run"
+  [ "$3" = 0 ] || grep -q '^H1,.*,confirmed,' job/households.csv || echo "$*: no restart"
+  ! grep 'flat printer' err || echo "$*: the flat printer was stopped"
+  timeout 10 sh -c 'until [ -e spared ]; do sleep 0.05; done' || echo "$*: a bystander was killed"
+}
+
+for worker in pipeline daemon nested forking; do
+  for end in exits killed group-killed parent-killed parent-killed-in-stop; do
+    for restarts in 0 1; do
+      { try $worker $end $restarts; : > finished; } >> problems &
+    done
+  done
+  wait
+done
+
+diff /dev/null problems
+[ "$(ls ./*/finished | wc -l)" = 40 ]
