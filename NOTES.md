@@ -1,9 +1,7 @@
 # Notes
 
 ## Open questions
-These were decided without the owner.
-- **Is a restarted printer sent the pieces that the old one had, and didn't confirm?** The ticket's "carries on after the last confirmed piece" would send them, but they may be on paper, so SPEC.md and rule 5 forbid it. Here they stay uncertain, and keep their places and their sheets in the tray. The new printer begins with the first piece that was never sent.
-- **Is a printer started again if only uncertain pieces are left?** Here it isn't, since there's nothing that it could be sent.
+None.
 
 ## Rules that must always hold
 1. Nobody gets a page of another household's statement.
@@ -39,7 +37,8 @@ The owner has accepted two limits on these, which README.md must keep telling us
 - SIGTERM acts as Ctrl-C does. So does a hangup, but it never counts as the second signal, which stops the printers.
 - A printer that stops, for any cause, is started again as soon as it has ended, up to `--restarts` times in a run. Each printer has its own count, which progress doesn't reset. What it had confirmed stays confirmed, whatever its exit code.
 - If the system refuses to start a printer again, that uses a restart, and the next try comes within a second.
-- A printer that's still there 10 s after SIGKILL isn't started again, and the reprint list says that it couldn't be killed.
+- A printer that's still there 10 s after SIGKILL isn't started again, and the reprint list says that it couldn't be killed. The same goes for one that was killed on a system where mailroom can't list its children.
+- When a printer is killed or leaves a process behind, mailroom kills every orphan that it has adopted since printing began, since it can't tell whose they are. One that can't be killed holds up the other printers for 10 s each time, and prevents that restart. Children that mailroom inherited from its shell are left alone, but their orphans aren't.
 - A restarted printer fills the same tray, with a full timeout and window. What the old one asked for, or left half said, counts for nothing.
 - Once a printer's restarts are used up, the reprint list gives its last stop as the reason. If a signal prevents a restart, the reason is "the run was stopped".
 - A printer that has timed out is sent nothing more, but may still confirm what it has in the 3 s before it's killed.

@@ -101,6 +101,10 @@ pieces,** which keep their places in the tray until a person settles them. So a 
 every start can leave up to `--window` more each time. No printer is started again after Ctrl-C,
 SIGTERM or a hangup, or if nothing is left to send it.
 
+Any process that a printer leaves behind is killed first, even if someone has killed the `stet-exec`
+process that `ps` shows above it. If one can't be killed, as under sudo, the printer isn't started
+again, and the reprint list says so.
+
 ## What's proved, and what's tested
 The *ledger* is what the journal says of each household and tray, and the *spool* is where rendered
 pieces wait. The proofs are about the ledger and what's sent to the printers, and take a printer's word
@@ -138,7 +142,8 @@ Proved, unless the program stops with an internal error (a panic):
   has noticed a signal while printing. That the limit is `--restarts`, and that Ctrl-C, SIGTERM and a
   hangup are noticed, are only tested. Two copies of a printer must never run at once. It's proved
   that a new one starts only after mailroom has seen the old one exit, or has given up on killing it.
-  That all of its processes have ended, and that there's no restart after giving up, are only tested.
+  That all of its processes have ended, even if `stet-exec` was killed, and that there's no restart
+  after giving up, are only tested.
 - **The journal.** The next command reads back the ledger that the last one saved, even if a crash
   left an unfinished line at the end. If anything else has been added, it keeps all that was saved or
   refuses the job. The proof supposes that the disk gives back what was synced, and that nobody else
@@ -170,9 +175,9 @@ Not covered: restoring an older copy of the whole job folder, or a journal that 
 crash and the next report. A piece that was sent can then be printed again, and a pull or a mailing
 can be forgotten.
 
-A restart doesn't wait for a process that mailroom can't kill or track, so the old printer may go on
-printing beside the new one. That can happen under sudo, or if someone kills the `stet-exec` process
-that mailroom runs above each printer (see REVIEWS.md). Nor does a new `print` wait for the printers of
-a run that was killed.
+Mailroom can only tell that a printer has ended from the processes that its command started. Work that
+it handed to a print server, another machine or the device itself may go on beside a new copy. Nor
+does a new `print` wait for the printers of a run that was killed, or for one that couldn't be killed.
+A printer under sudo hasn't been tried.
 
 With the demo commands on four cores, 20,000 households (280,000 pages) took about a minute and 26 MB.

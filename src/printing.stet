@@ -8,6 +8,7 @@ import unix { SignalKind }
 import ./dispatch { Dispatch }
 import ./job { Job }
 import ./ledger { Event, Ledger }
+import ./orphans { Orphans }
 import ./pieces { Count, Envelope, envelope_for }
 import ./printer { Printer }
 import ./shell
@@ -51,6 +52,7 @@ type Floor {
   spool: Spool,
   lanes: List<Lane>,
   processes: Children<Envelope>,
+  orphans: Orphans,
   first_signal: SignalKind? = none,
 }
 
@@ -77,7 +79,8 @@ pub fn print_all(
   })
 
   // The window limits what's queued for a printer.
-  var floor = Floor { options, spool, lanes, processes: Children.new(system.no_limit) }
+  processes = Children<Envelope>.new(system.no_limit)
+  var floor = Floor { options, spool, lanes, processes, orphans: Orphans.adopt() }
   for at, envelope in Envelope.all {
     invariant every lane in floor.lanes { lane.restarts == 0 }
     invariant every other in Envelope.all {
@@ -235,14 +238,22 @@ fn Floor.handle(edit self, edit job: Job, take news: children.Event<Envelope>) {
       }
 
       @lanes[Int(envelope)].time_left = none
-
-      // It outlasted SIGKILL, as it may when it's stuck in a driver, so no other copy may start.
-      if result.stop_result is some(:timed_out) {
+      if not @finish_off(result) {
         @withhold_rest(edit job, envelope, "the {envelope} printer couldn't be killed")
       }
     }
     :error(_, _) | :writable(_) => {}
   }
+}
+
+// Ends what's left of a printer. Returns false if some of it may still be at work, so that no other
+// copy may start.
+fn Floor.finish_off(self, result: exec.RunResult) -> Bool {
+  // It outlasted SIGKILL, as it may when it's stuck in a driver.
+  if result.stop_result is some(:timed_out) { return false }
+
+  // Only a clean exit shows that stet-exec saw all of it end.
+  (result.status is :exited(_) and result.complete) or @orphans.end()
 }
 
 fn Floor.hear(edit self, edit job: Job, envelope: Envelope, take output: List<u8>) {

@@ -1,3 +1,4 @@
+import exec { FakeExec, Orphan, Scripts }
 import system { FakeDisk }
 import server/scenarios { read_file, start_command, wait, write_file }
 import ./fakes { new_job, notes, paper, print, print_command, rows, scene, statuses }
@@ -191,20 +192,29 @@ test "a printer that has nothing left to be sent isn't started again" with scena
   })
 }
 
-// No fake can outlast SIGKILL, so this gives the floor that news itself.
-test "a printer is started again only if it was seen to end"
-    with Fs, Disk, FileInfo, FileControl = FakeDisk.new() {
-  has_ended = each(true, false)
+type Ending = whole | left_an_orphan | outlasted_kill | orphan_outlasted_kill | no_adoption
+
+// No fake can outlast SIGKILL or lose its stet-exec, so this gives the floor that news itself.
+test "a printer is started again only if all of it was seen to end"
+    with Fs, Disk, FileInfo, FileControl = FakeDisk.new(), Exec, Scripts = FakeExec.new() {
+  ending = each(Ending.all)
   job.create("job", households_of("A1,Ann,H1,1 Elm St,10000"))
   var job = Job.open("job")
   spool = Spool.create("spool")
-  printer = Printer.new([spool.put(0, piece_of("H1", sheets: 1))], 1)
+  lanes: List<Lane> = [Lane { printer: Printer.new([spool.put(0, piece_of("H1", sheets: 1))], 1) }]
   options = Options { commands: [], tray_sheets: 1, window: 1, timeout: 1s, restarts: 1 }
-  var floor = Floor { options, spool, lanes: [Lane { printer }], processes: Children.new(0) }
+  if ending is :no_adoption { Exec.adopt_orphans.answer_next(:failed(:unsupported)) }
+  var floor = Floor { options, spool, lanes, processes: Children.new(0), orphans: Orphans.adopt() }
 
-  stop_result: exec.StopResult = if has_ended { :killed(9) } else { :timed_out }
+  if ending is :left_an_orphan { Exec.orphans = [Orphan { pid: 77, is_running: true }] }
+  if ending is :orphan_outlasted_kill {
+    for _ in 0..2000 { Exec.adopted.answer_next(:ok([77])) }
+  }
+
+  stop_result: exec.StopResult = if ending is :outlasted_kill { :timed_out } else { :killed(9) }
   floor.handle(edit job, :exited(:letter, exec.RunResult { status: :canceled, stop_result }))
-  expect floor.needs_restart(:letter) == has_ended
+  has_ended = ending is :whole | :left_an_orphan
+  expect floor.needs_restart(:letter) == has_ended and Exec.orphans.all(it => not it.is_running)
   expect has_ended or job.ledger.fates[0] is :withheld("the letter printer couldn't be killed", _)
 }
 
