@@ -1,5 +1,5 @@
 // These tests run the real main on a simulated machine.
-import server/scenarios { CommandResult, read_file, run_command, write_file }
+import server/scenarios { CommandResult, main_host, read_file, run_command, write_file }
 import ./fakes { damage_journal, new_job, notes, paper, print, rows, scene, statuses }
 import ./helpers { header }
 
@@ -37,6 +37,19 @@ test "a bad customer file starts no job" with scenarios {
     expect run_command("new job -", input: [0xff]) == refusal("the customer file isn't UTF-8")
     expect run_command("new job -", input: "").exit_code == 2
     expect run_command("report job") == refusal("there's no job in job")
+  })
+}
+
+test "a second line of the address is refused, and not dropped" with scenarios {
+  scenarios.run(main, autostart: false, () => {
+    file = """
+      account,name,household,address,address2,zip
+      A1,Ann,H1,1 Elm St,Apt 1,02101
+      A2,Bob,H1,1 Elm St,Apt 2,02101
+      """
+    expect run_command("new job -", input: file)
+      == refusal("the customer file has an extra column, address2")
+    main_host().edit_disk(disk => { expect disk.files.is_empty() and disk.folders.is_empty() })
   })
 }
 
