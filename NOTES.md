@@ -16,6 +16,7 @@ None.
 10. A tray's number is never reused.
 11. No printer is started again more than `--restarts` times in a run, or after a signal.
 12. Two copies of one printer's command never run at once.
+13. No column of the customer file is silently dropped.
 
 The owner has accepted two limits on these, which README.md must keep telling users: they don't survive an older copy of the whole job folder, or the loss of a killed command's journal lines before the next report. There's to be no record outside the folder, and no more syncs for each send.
 
@@ -28,6 +29,7 @@ The owner has accepted two limits on these, which README.md must keep telling us
 - A pulled piece that's uncertain keeps its printer's count on its ticket and in its "Look for" line. A released household has the note that it would have had with no pull.
 - The counts in "Pulled" and "Mailed" have commas from 1,000 up, as in "Destroyed besides".
 - The whole customer file is refused if a cell is bad, an account is listed twice, or a household has two addresses.
+- Column names are compared byte for byte. The second of two with one name is an extra column, and one whose name is only spaces has no name.
 - Ids are letters, digits and dashes, and a ZIP code looks like 02134 or 02134-1001. Ids and addresses are compared byte for byte.
 - A job's customers can't be changed, and `new` refuses a folder that has any of a job's files. Two jobs know nothing of each other.
 - A household's statements are in the order of the customer file, and each begins on a new sheet.

@@ -37,7 +37,9 @@ Then record that the first two trays have left, with `mailroom mail january 1 2`
 
 ## Commands
 - `new JOB CUSTOMERS` starts a job in the folder JOB. CUSTOMERS is a CSV file, or `-`, with the
-  columns `account`, `name`, `household`, `address` and `zip`.
+  columns `account`, `name`, `household`, `address` and `zip`, in any order. A file with any other
+  column is refused, even an empty or unnamed one. So the whole address, with any apartment,
+  belongs in `address`.
 - `print JOB` renders and prints the reprint list, which at first has every household. A letter
   holds up to 6 sheets, a flat up to 50, and a parcel the rest. A tray holds 500 sheets unless you
   pass `--tray-sheets`, and `print --help` lists the other options. Ctrl-C lets the printers finish

@@ -1,5 +1,6 @@
 // The customer file, and how its rows are grouped into households.
 import csv
+import error
 import json { Json }
 
 // Ids go between spaces in the lines that children read and write.
@@ -186,4 +187,22 @@ spec fn members_of(customers: [Customer], id: Id) -> [Customer] {
   customers.filter(customer => customer.household == id)
 }
 
-pub fn parse_customers(text: Str) -> List<Customer> { csv.decode<Customer>(text, ',') }
+pub fn parse_customers(text: Str) -> List<Customer> {
+  var reader = csv.reader(text, ',')
+  if reader.next() { refuse_extra_columns(reader.row) }
+  csv.decode<Customer>(text, ',')
+}
+
+// Decoding would ignore such a column, though it may be what tells two addresses apart.
+fn refuse_extra_columns(names: [Text]) {
+  known = csv.column_names<Customer>()
+  for at, name in names {
+    if name.is_blank() {
+      fail error.other("the customer file's column {at + 1} has no name")
+    }
+
+    if not known.has(name) or names[..at].has(name) {
+      fail error.other("the customer file has an extra column, {name}")
+    }
+  }
+}

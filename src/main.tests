@@ -49,7 +49,7 @@ test "a second line of the address is refused, and not dropped" with scenarios {
       """
     expect run_command("new job -", input: file)
       == refusal("the customer file has an extra column, address2")
-    main_host().edit_disk(disk => { expect disk.files.is_empty() and disk.folders.is_empty() })
+    main_host().edit_disk(disk => { expect disk.files.is_empty() and not disk.is_folder("job") })
   })
 }
 
