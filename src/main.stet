@@ -25,6 +25,9 @@ claim before Job.record(_, _) {
   Job.remove_reports returned _ and Job.save_reports never called
 }
 
+// A folder may hold a user's files, so none is ever removed with all that's in it.
+claim never uses io.remove_tree
+
 // Renders bank statements, and prints them into mail trays.
 data Mailroom { command: Command }
 

@@ -1,4 +1,4 @@
-import server/scenarios { main_host, power_loss, read_file, run_command, start_command, wait }
+import server/scenarios { main_host, power_loss, read_file, run_command, start_command, wait, write_file }
 import ./fakes {
   damage_journal, new_job, notes, paper, print, print_command, rows, scene, statuses,
 }
@@ -142,6 +142,25 @@ test "a sent piece isn't printed again after a kill and damage to the last line"
     damage_journal(from_end: 1)
     _ = print()
     expect paper("letter") == ["H1"] and statuses() == "uncertain"
+  })
+}
+
+test "a file that's put in the spool during a run is kept, and stops the next run" with scenarios {
+  is_killed = each(false, true)
+  scene(() => {
+    new_job(["12", "2"])
+    run = start_command(print_command())
+    wait(3s)
+    write_file("job/spool/notes.txt", "Keep this.")
+    if is_killed { run.signal(:kill) }
+    expect run.wait_for_exit(1m) == if is_killed { 137 } else { 0 }
+
+    expect run_command("report job").exit_code == if is_killed { 1 } else { 0 }
+    expect read_file("job/spool/0") is none and read_file("job/spool/1") is none
+    listed = statuses()
+    result = print()
+    expect result.exit_code == 2 and result.stdout == "" and result.stderr.contains("job/spool")
+    expect statuses() == listed and read_file("job/spool/notes.txt") == "Keep this."
   })
 }
 
