@@ -17,6 +17,7 @@ None.
 11. No printer is started again more than `--restarts` times in a run, or after a signal.
 12. Two copies of one printer's command never run at once.
 13. No column of the customer file is silently dropped.
+14. No file of a user's is deleted from the spool, going by README.md's rule for which are mailroom's.
 
 The owner has accepted two limits on these, which README.md must keep telling users: they don't survive an older copy of the whole job folder, or the loss of a killed command's journal lines before the next report. There's to be no record outside the folder, and no more syncs for each send.
 
@@ -48,7 +49,8 @@ The owner has accepted two limits on these, which README.md must keep telling us
 - A piece is uncertain even if its printer reported every sheet, or never read it.
 - The page totals leave out households that have no whole rendering.
 - The reports are removed while a job changes, so that a crash can't leave stale ones.
-- Rendered statements wait in JOB/spool, which only the user can read, until the run ends. After a crash or an error, the next command removes them.
+- Rendered statements wait in JOB/spool, which only the user can read, until the run ends. After a crash or an error, the next command removes them, even from among a user's files.
+- A user's file that's put in the spool during a run doesn't stop that run. A spool that can't be read, or is a mount point, counts as the user's.
 - A second command on a busy job exits with 2 at once, even a `pull` while `print` runs.
 - `mail` names the first bad tray on the command line, and not the one with the lowest number.
 - A journal's last line is dropped, with a warning, if it's damaged, as a crash may leave it. Damage before that makes every command refuse the job.

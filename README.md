@@ -76,6 +76,13 @@ an older copy. `JOB/lines-reported` says how long it was at the last report, and
 is shorter is refused. Jobs from earlier versions still open. But once a job has used `scrap`, `pull`
 or `mail`, a version without those commands refuses it as damaged.
 
+`JOB/spool` is where rendered statements wait. `print` removes them as it ends, and after a kill the
+next command does. **A plain file there counts as mailroom's if its name is a number below the job's
+count of households,** such as `0` or `12` but not `012`, or that number's unfinished save, such as
+`.12.af63ac4c86019afc.saving~`. The folder goes too once it's empty. Anything else stays as it is, and
+so does a link or a file named `spool`. `print` then refuses the job until it's moved away, and the
+other commands work as usual.
+
 ## Writing a renderer or a printer
 Both are shell lines, and their standard error is passed through.
 
@@ -165,9 +172,10 @@ Checked on every call, which the rules above rely on:
 - A piece is withheld if its SHA-256 has changed in the spool.
 - Each line of the journal has to have the right checksum and number.
 
-Only tested: timeouts, signals, a full disk, the spool's privacy and the demo commands. Simulated
-kills, power cuts, disk faults and two runs at once never print a piece twice. The scripts in test/
-run real processes, and compare the lists and tickets with the demo printer's paper.
+Only tested: timeouts, signals, a full disk, the spool's privacy, that a user's files in the spool are
+kept, and the demo commands. Simulated kills, power cuts, disk faults and two runs at once never print
+a piece twice. The scripts in test/ run real processes, and compare the lists and tickets with the demo
+printer's paper.
 
 Also only tested: that `settle`, `scrap`, `pull`, `release` and `mail` refuse just what they should,
 and otherwise do all that they're told, or none of it after a crash. They're compared with a plain

@@ -6,6 +6,7 @@ import ./journal { Record }
 import ./ledger { Event, Ledger }
 import ./pieces { Extent }
 import ./reports
+import ./spool { Spool }
 
 // All that the program puts in a job's folder.
 pub table Entry | file_name: Str {
@@ -110,7 +111,7 @@ pub fn Job.open(folder: Path) -> Job {
   }
 
   // A failed run's spool may have filled the disk, so it goes before anything is written.
-  io.remove_tree(path_in(folder, :spool))
+  Spool.clear(path_in(folder, :spool), ledger.households.size)
 
   // A run that was killed may have left a torn record, or a whole one that isn't synced.
   log.cut_to(size)

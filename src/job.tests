@@ -87,21 +87,21 @@ fn report_after(events: [Event]) -> Ledger {
 }
 
 // Names in the spool of a job of two households. A run of any version could leave the first three.
-table Name     | text: Str                           | is_ours: Bool {
-  first        | "0"                                 | true
-  last         | "1"                                 | true
-  half_saved   | ".1.af63ac4c86019afc.saving~"       | true
-  beyond       | "2"                                 | false
-  year         | "2027"                              | false
-  padded       | "01"                                | false
-  signed       | "+1"                                | false
-  negative     | "-1"                                | false
-  notes        | "notes.txt"                         | false
-  numbered     | "1.txt"                             | false
-  hidden       | ".1"                                | false
-  swap_file    | ".1.txt.swp"                        | false
-  others_save  | ".1.txt.af63ac4c86019afc.saving~"   | false
-  save_beyond  | ".2.af63ac4c86019afc.saving~"       | false
+table Name    | text: Str                         | is_ours: Bool {
+  first       | "0"                               | true
+  last        | "1"                               | true
+  half_saved  | ".1.af63ac4c86019afc.saving~"     | true
+  beyond      | "2"                               | false
+  year        | "2027"                            | false
+  padded      | "01"                              | false
+  signed      | "+1"                              | false
+  negative    | "-1"                              | false
+  notes       | "notes.txt"                       | false
+  numbered    | "1.txt"                           | false
+  hidden      | ".1"                              | false
+  swap_file   | ".1.txt.swp"                      | false
+  others_save | ".1.txt.af63ac4c86019afc.saving~" | false
+  save_beyond | ".2.af63ac4c86019afc.saving~"     | false
 }
 
 type Kind = file | empty_folder | folder | link | pipe
@@ -120,7 +120,8 @@ fn put(path: Path, kind: Kind) {
 }
 
 fn everything() -> List<(Text, system.FileKind, Int)> {
-  io.walk(".", _ => true)
+  entries = io.walk(".", _ => true)
+  entries
     .filter(entry => entry.name != "job/spool" or entry.stat.kind is not :folder)
     .map(entry => (entry.name, entry.stat.kind, entry.stat.inode))
 }

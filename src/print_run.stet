@@ -1,6 +1,5 @@
 // The print command, which renders and prints whatever is on a job's reprint list.
 import cli
-import io
 import sockets { SignalQueue }
 import tasks
 import unix { SignalKind }
@@ -37,14 +36,15 @@ type Timeout = Duration where it > 0s
 pub fn run(edit job: Job, options: Options) -> SignalKind? {
   claim if succeeds { job.is_sealed() }
 
-  job.remove_reports()
+  // This may refuse the run, so it comes before any change.
   spool = Spool.create(job.path(:spool))
+  job.remove_reports()
   signal = sockets.receive_signals([:int, :term, :hup], signals => {
     render_and_print(edit job, spool, options, signals)
   })
 
   // The journal and the reports may need the spool's room.
-  io.remove_tree(job.path(:spool))
+  Spool.clear(job.path(:spool), job.ledger.households.size)
   job.seal()
   signal
 }

@@ -1,6 +1,7 @@
 // Keeps rendered pieces on the disk until their printer asks, since a month's may not fit in
 // memory.
 import error
+import file_trees
 import io
 import sha256
 import ./households { Id }
@@ -24,11 +25,40 @@ pub spec fn Spooled.matches(self, sides: [u8]) -> Bool {
   sha256.sha256_of(sides) == sha256.sha256_of(@original.sides)
 }
 
-// Discards whatever an interrupted run left.
+// Call `clear` first. Whatever that leaves isn't ours.
 pub fn Spool.create(folder: Path) -> Spool {
-  io.remove_tree(folder)
+  if io.exists(folder) {
+    fail error.other("{folder.display()} isn't just mailroom's spool, so move it out of the way")
+  }
+
   io.make_private_folders(folder)
   Spool { folder }
+}
+
+// Removes the pieces that any run of a job with this many households has left, and then the folder
+// if it's empty. Anything else is the user's, as is a folder that we can't read or a mount point.
+pub fn Spool.clear(folder: Path, households: Size) {
+  if io.stat_no_follow(folder)?.kind != :folder { return }
+  entries = io.list(folder) catch io.Error { reason: :denied, .. } { return }
+  for entry in entries {
+    if entry.stat.kind is :file and is_piece_name(entry.name, households) {
+      io.remove("{folder}/{entry.name}", durable: false)
+    }
+  }
+
+  is_gone = io.remove_folder_if_empty(folder) catch io.Error { reason: :busy, .. } { false }
+  if not is_gone { io.sync(folder) }
+}
+
+// A piece's file is named for its household's position, as in 12. While it's being saved, it has a
+// name such as .12.af63ac4c86019afc.saving~.
+fn is_piece_name(name: Str, households: Size) -> Bool {
+  number = match name.split('.').list() {
+    ["", saving, _, _] if file_trees.is_unfinished(name) => saving
+    else => name
+  }
+
+  number.to_int() is some(at) and 0 <= at < households and number == "{at}"
 }
 
 // Nothing here has to outlast a crash, since the next run renders it again.
