@@ -28,3 +28,15 @@ test "renderers run at the same time, up to --jobs" with scenarios {
     expect 20_000 <= now() - start < 21_000
   })
 }
+
+test "a household whose renderer always hangs costs one timeout" with scenarios {
+  scene(() => {
+    new_job(["3", List.filled(20, "1 hangs").join("+")])
+    start = now()
+    expect print(options: "--render-timeout 1s").exit_code == 1
+    expect notes() == ["", "the renderer of A2-1 took too long"] and paper("letter") == ["H1"]
+
+    // H1 takes 2 s to print.
+    expect now() - start < 4000
+  })
+}
