@@ -39,7 +39,7 @@ spec fn on_whole_sheets(pages: [u8]) -> [u8] {
 }
 
 // The renderer exited with 0, and wrote some pages and then this account's sign-off for that many.
-spec fn is_whole(account: Id, run: exec.RunResult) -> Bool {
+pub spec fn is_whole(account: Id, run: exec.RunResult) -> Bool {
   pages = pages_in(run)
   run.status is :exited(0)
     and run.complete

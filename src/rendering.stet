@@ -48,6 +48,11 @@ pub fn render_all(
 }
 
 fn render_household(at: Size, household: Household, spool: Spool, options: Options) -> Outcome {
+  // A renderer starts only while all of the household's statements so far are whole.
+  claim before run_renderer(_, _) {
+    every run_renderer(customer, _) returned run { pieces.is_whole(customer.account, run) }
+  }
+
   runs = household.members.map(member => run_renderer(member, options))
   if tasks.is_canceled() { fail Canceled {} }
   piece = pieces.gather(household, runs) catch failure { return :failed(failure) }

@@ -1,3 +1,4 @@
+import exec
 import server/scenarios { now, read_file }
 import ./fakes { new_job, notes, paper, print, rows, scene }
 
@@ -38,5 +39,41 @@ test "a household whose renderer always hangs costs one timeout" with scenarios 
 
     // H1 takes 2 s to print.
     expect now() - start < 4000
+  })
+}
+
+table Statement | customer: Str | problem: Str? {
+  whole         | "1"           | none
+  crashes       | "1 crashes"   | "exited with code 3"
+  truncates     | "1 truncates" | "didn't end with its account and page count"
+  hangs         | "1 hangs"     | "took too long"
+  empty         | "0"           | "wrote no page"
+  floods        | "100"         | "wrote too much"
+}
+
+type Statements = List<Statement> where 1 <= it.size <= 4
+type Month = List<Statements> where it.size <= 3
+
+test "each household is rendered as far as its first failure" (month: Month) with scenarios {
+  set_time_limit(120s)
+  var started = 0, expected = List<Text>()
+  for home, statements in month {
+    var note = ""
+    for member, statement in statements {
+      started += 1
+      problem = statement.problem else continue
+      note = "the renderer of A{home + 1}-{member + 1} {problem}"
+      break
+    }
+
+    expected.push(note)
+  }
+
+  names = month.map(statements => statements.map(statement => statement.customer).join("+"))
+  scene(() => {
+    new_job(names.map(name => name[..]))
+    _ = print(options: "--max-statement-bytes 500")
+    expect notes() == expected
+    expect Exec.calls.count(words => words.has("render")) == started
   })
 }
