@@ -87,7 +87,8 @@ other commands work as usual.
 Both are shell lines, and their standard error is passed through.
 
 **A renderer** is started for each customer, and reads their row as a line of JSON. It writes its
-pages, each ending in a form feed, then the line `end ACCOUNT PAGES`, and exits with 0.
+pages, each ending in a form feed, then the line `end ACCOUNT PAGES`, and exits with 0. Once a
+statement has failed, its household is withheld, and its later statements aren't rendered in that run.
 
 **A printer** is started if it has any pieces. It writes lines:
 
@@ -126,8 +127,9 @@ Proved, unless the program stops with an internal error (a panic):
   repeated or a household has two addresses, and not otherwise. Reading and checking the rows is only
   tested.
 - **Pieces.** A piece is made only if each of the household's renderers exited with 0 and signed off
-  with its own account and page count. It holds just those pages, and its counts are theirs. Giving
-  each renderer its customer is only tested.
+  with its own account and page count. It holds just those pages, and its counts are theirs. Once one
+  of them has failed, no more are started for that piece. Giving each renderer its customer is only
+  tested.
 - **Trays.** In the ledger, no tray exceeds its sheet limit. Each holds one kind of envelope, in
   postal order. That the limit is `--tray-sheets`, and that a letter holds up to 6 sheets and a flat up
   to 50, are only tested.

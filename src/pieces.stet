@@ -84,7 +84,7 @@ pub fn gather(household: Household, runs: [exec.RunResult]) -> Piece {
 
 // Returns the pages of a rendering that succeeded. An exit code of 0 doesn't show that, since a
 // shell's pipeline reports only its last command. So the renderer has to sign off, too.
-fn whole_statement(account: Id, run: exec.RunResult) -> [u8] {
+pub fn whole_statement(account: Id, run: exec.RunResult) -> [u8] {
   claim succeeds == is_whole(account, run)
   claim if succeeds { result == pages_in(run) }
 

@@ -5,7 +5,7 @@ import json
 import tasks
 import ./households { Customer, Household }
 import ./job { Job }
-import ./pieces { Count, FailedRendering }
+import ./pieces { Count, FailedRendering, Piece }
 import ./shell
 import ./spool { Spool, Spooled }
 
@@ -48,15 +48,25 @@ pub fn render_all(
 }
 
 fn render_household(at: Size, household: Household, spool: Spool, options: Options) -> Outcome {
+  piece = render_piece(household, options) catch FailedRendering(fault) { return :failed(fault) }
+  :spooled(spool.put(at, piece))
+}
+
+fn render_piece(household: Household, options: Options) -> Piece {
   // A renderer starts only while all of the household's statements so far are whole.
   claim before run_renderer(_, _) {
     every run_renderer(customer, _) returned run { pieces.is_whole(customer.account, run) }
   }
 
-  runs = household.members.map(member => run_renderer(member, options))
-  if tasks.is_canceled() { fail Canceled {} }
-  piece = pieces.gather(household, runs) catch failure { return :failed(failure) }
-  :spooled(spool.put(at, piece))
+  var runs = List<exec.RunResult>()
+  for member in household.members {
+    run = run_renderer(member, options)
+    if tasks.is_canceled() { fail Canceled {} }
+    _ = pieces.whole_statement(member.account, run)
+    runs.push(run)
+  }
+
+  pieces.gather(household, runs)
 }
 
 fn run_renderer(customer: Customer, options: Options) -> exec.RunResult {
