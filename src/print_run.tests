@@ -43,6 +43,26 @@ test "a second signal stops a printer that's stuck" with scenarios {
   })
 }
 
+test "a printer that's told to stop has 3 s, whatever signals follow" with scenarios {
+  has_timed_out = each(false, true)
+  is_signaled_again = each(false, true)
+
+  // The printer ignores SIGTERM, and confirms its piece just after 10 s.
+  (stop_at, status) = each((7200ms, "confirmed"), (6800ms, "uncertain"))
+  scene(() => {
+    new_job(["2"])
+    timeout = if has_timed_out { stop_at } else { 1m }
+    run = start_command(print_command(letter: "late:1", options: "--printer-timeout {timeout}"))
+    wait(1s)
+    run.signal(:int)
+    wait(stop_at - 1s)
+    if not has_timed_out { run.signal(:int) }
+    wait(1500ms)
+    if is_signaled_again { run.signal(:int) }
+    expect run.wait_for_exit(2s) == 130 and statuses() == status
+  })
+}
+
 test "closing the terminal lets the printer finish its piece" with scenarios {
   scene(() => {
     new_job(["2", "12", "2"])

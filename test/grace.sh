@@ -32,3 +32,54 @@ uncertain           1          3          2
 total               5         15         10
 Look for H2 in tray 1: the printer reported 0 of 2 sheets.
 END
+
+# stuck.sh CAUSE SEQUEL has all of H1, and has asked for H2. It confirms H1 1 s after it's told to
+# stop, and then exits or stays.
+cat > stuck.sh <<'END'
+trap 'trap "" TERM; sleep 1; echo "done $id $sheets"; [ "$2" = exits ] || sleep 60; exit' TERM
+printf 'ready\nready\n'
+read -r word id tray sheets bytes
+head -c "$bytes" > /dev/null
+sleep 60 &
+: > stuck
+[ "$1" != paused ] || kill -STOP $$
+wait
+END
+
+# try BYTES CAUSE SEQUEL
+try() {
+  mkdir "$1-$2-$3"
+  cd "$1-$2-$3"
+  "$PROGRAM" new job ../customers.csv
+  case $2 in signals) timeout=1m ;; *) timeout=4s ;; esac
+
+  # The shell above the printer dies of the signal at once.
+  "$PROGRAM" print job --renderer "sh ../render.sh $1" --letter "sh ../stuck.sh $2 $3; :" \
+    --flat false --parcel false --printer-timeout $timeout > out 2> err &
+  pid=$!
+  timeout 30 sh -c 'until [ -e stuck ]; do sleep 0.02; done'
+  began=$(date +%s)
+  if [ "$2" = signals ]; then
+    kill -TERM $pid
+    timeout 30 sh -c 'until grep -q "Signal again" err; do sleep 0.02; done'
+    kill -TERM $pid
+  fi
+
+  wait $pid 2> /dev/null || :
+  [ $(($(date +%s) - began)) -lt 30 ] || echo "$*: it wasn't killed"
+  statuses=$(cut -d, -f4 job/households.csv | tail -n +2 | paste -sd " ")
+  [ "$statuses" = 'confirmed uncertain withheld withheld withheld' ] || echo "$*: $statuses"
+}
+
+echo "Whatever stops it, and whatever the size of the waiting piece"
+for bytes in 1 60000 70000 3000000; do
+  for cause in timeout paused signals; do
+    for sequel in exits stays; do
+      { try $bytes $cause $sequel; : > finished; } >> problems &
+    done
+  done
+done
+
+wait
+diff /dev/null problems
+[ "$(ls ./*/finished | wc -l)" = 24 ]
