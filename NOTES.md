@@ -1,7 +1,7 @@
 # Notes
 
 ## Open questions
-None.
+- **Does rule 15 have to cover a printer that the system halts for using the terminal, as to ask for a password?** std/children stops that one by itself, and kills it at once if a piece is still waiting for room in its pipe. What it had then stays uncertain. Here that's left as it is, and README.md says so, since the cure is to write to the printers by hand.
 
 ## Rules that must always hold
 1. Nobody gets a page of another household's statement.
@@ -18,6 +18,7 @@ None.
 12. Two copies of one printer's command never run at once.
 13. No column of the customer file is silently dropped.
 14. No file of a user's is deleted from the spool, going by README.md's rule for which are mailroom's.
+15. A printer that's told to stop has 3 s to confirm what it has.
 
 The owner has accepted two limits on these, which README.md must keep telling users: they don't survive an older copy of the whole job folder, or the loss of a killed command's journal lines before the next report. There's to be no record outside the folder, and no more syncs for each send.
 
@@ -40,11 +41,11 @@ The owner has accepted two limits on these, which README.md must keep telling us
 - SIGTERM acts as Ctrl-C does. So does a hangup, but it never counts as the second signal, which stops the printers.
 - A printer that stops, for any cause, is started again as soon as it has ended, up to `--restarts` times in a run. Each printer has its own count, which progress doesn't reset. What it had confirmed stays confirmed, whatever its exit code.
 - If the system refuses to start a printer again, that uses a restart, and the next try comes within a second.
-- A printer that's still there 10 s after SIGKILL isn't started again, and the reprint list says that it couldn't be killed. The same goes for one that was killed on a system where mailroom can't list its children.
+- A printer that's still there 10 to 13 s after SIGKILL isn't started again, and the reprint list says that it couldn't be killed. The same goes for one that was killed on a system where mailroom can't list its children.
 - When a printer is killed or leaves a process behind, mailroom kills every orphan that it has adopted since printing began, since it can't tell whose they are. One that can't be killed holds up the other printers for 10 s each time, and prevents that restart. Children that mailroom inherited from its shell are left alone, but their orphans aren't.
 - A restarted printer fills the same tray, with a full timeout and window. What the old one asked for, or left half said, counts for nothing.
 - Once a printer's restarts are used up, the reprint list gives its last stop as the reason. If a signal prevents a restart, the reason is "the run was stopped".
-- A printer that has timed out is sent nothing more, but may still confirm what it has in the 3 s before it's killed.
+- A printer that's told to stop is sent no new piece, but may go on reading and confirming those that it was sent. Further signals don't change its 3 s.
 - A suspension, as by Ctrl-Z, counts as at most a second against `--printer-timeout`. It counts in full against `--render-timeout`, so the households that were being rendered may go on the reprint list.
 - A piece is uncertain even if its printer reported every sheet, or never read it.
 - The page totals leave out households that have no whole rendering.

@@ -103,6 +103,12 @@ line `end HOUSEHOLD`. The bytes are two sides for each sheet, each ending in a f
 ends when there are no more pieces. If it writes anything else, or makes no progress for
 `--printer-timeout`, it's stopped, and the other printers carry on.
 
+**A printer that's told to stop,** after a timeout or a second signal, gets SIGTERM. It then has 3 s to
+confirm what it has before it's killed, however large a piece is waiting for it. The signal reaches
+every command of a pipeline, so **a printer that's piped through `tee` can't confirm then.** Nor may a
+printer use the terminal. One that tries is stopped too, and is killed at once if a piece is still
+waiting for room in its pipe.
+
 **A printer that stops,** for any cause, leaves the pieces that it was sent and didn't confirm as
 uncertain. The rest go on the reprint list, unless it has `--restarts` left. Then its command is
 started again as soon as the old one has ended, and standard error says so. The new one fills the
@@ -174,7 +180,7 @@ Checked on every call, which the rules above rely on:
 - A piece is withheld if its SHA-256 has changed in the spool.
 - Each line of the journal has to have the right checksum and number.
 
-Only tested: timeouts, signals, a full disk, the spool's privacy, that a user's files in the spool are
+Only tested: timeouts, signals, the 3 s, a full disk, the spool's privacy, that a user's files in the spool are
 kept, and the demo commands. Simulated kills, power cuts, disk faults and two runs at once never print
 a piece twice. The scripts in test/ run real processes, and compare the lists and tickets with the demo
 printer's paper.

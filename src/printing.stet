@@ -33,19 +33,30 @@ const grace = 3s
 // up, and the printers may have been waiting for it.
 const tick = 1s
 
+// A printer that's working has `time_left` to make progress.
+type Phase = absent | working(time_left: Duration) | stopping(kill_at: MonotonicTime) | killed
+
 // One envelope's printer, and the tray that it's filling. A run never adds to an earlier run's
 // tray, which may have left the room.
 type Lane {
   printer: Printer,
   tray: Size? = none,
-  // How long it has to make progress, or none if it isn't running or is being stopped.
-  time_left: Duration? = none,
+  phase: Phase = :absent,
   // How many times it has been started again.
   restarts: Restarts = 0,
 }
 
 // Once a process has ended or is being stopped, the waiting pieces are for the next one.
-fn Lane.has_more_to_send(self) -> Bool { @time_left is not none and @printer.has_waiting() }
+fn Lane.has_more_to_send(self) -> Bool { @phase is :working(_) and @printer.has_waiting() }
+
+// How long until it has to be stopped or killed, if either is still to come.
+fn Lane.time_left(self, now: MonotonicTime) -> Duration? {
+  match @phase {
+    :working(left) => left
+    :stopping(kill_at) => max(kill_at - now, 0s)
+    :absent | :killed => none
+  }
+}
 
 type Floor {
   options: Options,
@@ -98,7 +109,7 @@ pub fn print_all(
       starts_of(envelope) <= 1 + floor.lanes[Int(envelope)].restarts <= 1 + options.restarts
     }
 
-    wait = floor.lanes.map(lane => min(lane.time_left else tick, tick)).min() else tick
+    wait = floor.time_to_wait(Clock.monotonic())
     (_, signal) = tasks.race(() => floor.processes.wait(), () => signals.next(wait))
     now = Clock.monotonic()
     floor.pass_time(min(now - round_began, tick))
@@ -152,11 +163,12 @@ fn Floor.start(edit self, envelope: Envelope) {
     output: :pipe,
   })
 
+  // `Children` stops a printer by itself if it uses the terminal.
   if not @processes.add(envelope, started, stop: exec.StopOptions { grace }) {
     panic("each envelope has one printer")
   }
 
-  @lanes[Int(envelope)].time_left = @options.timeout
+  @lanes[Int(envelope)].phase = :working(@options.timeout)
 }
 
 fn Floor.restart(edit self, edit job: Job, envelope: Envelope, signals: SignalQueue) {
@@ -201,26 +213,55 @@ fn Floor.stop_printers(edit self) {
   for envelope in Envelope.all { @stop(envelope) }
 }
 
-// It may ask for more before it ends, but is sent nothing.
+// It may ask for more before it ends, but is sent nothing. `Children.stop` won't do here, since it
+// kills at once if a piece is still waiting for room in the pipe.
 fn Floor.stop(edit self, envelope: Envelope) {
-  @processes.stop(envelope)
-  @lanes[Int(envelope)].time_left = none
+  if @lanes[Int(envelope)].phase is not :working(_) { return }
+  if not @processes.has(envelope) {
+    @lanes[Int(envelope)].phase = :absent
+    return
+  }
+
+  @signal(envelope, :term)
+  @signal(envelope, :cont)  // It may be paused.
+  @lanes[Int(envelope)].phase = :stopping(Clock.monotonic() + grace)
+}
+
+fn Floor.kill(edit self, envelope: Envelope) {
+  @signal(envelope, :kill)
+  @processes.stop(envelope)  // This gives up on it if it stays.
+  @lanes[Int(envelope)].phase = :killed
+}
+
+// Reaches every command of a pipeline. It fails only if they're gone or can't be killed.
+fn Floor.signal(self, envelope: Envelope, kind: SignalKind) {
+  if @processes.child(envelope) is some(child) { _ = Exec.signal(child, kind, group: true) }
+}
+
+fn Floor.time_to_wait(self, now: MonotonicTime) -> Duration {
+  min(@lanes.filter_map(lane => lane.time_left(now)).min() else tick, tick)
 }
 
 fn Floor.pass_time(edit self, time: Duration) {
-  for edit lane in @lanes { lane.time_left = lane.time_left.map(left => left - time) }
+  for edit lane in @lanes {
+    if lane.phase is :working(left) { lane.phase = :working(left - time) }
+  }
 }
 
 fn Floor.renew_time(edit self, envelope: Envelope) {
-  if edit @lanes[Int(envelope)].time_left is some(left) { left = @options.timeout }
+  if edit @lanes[Int(envelope)].phase is :working(left) { left = @options.timeout }
 }
 
 // Call this after hearing the round's news, which may be the progress that a printer owed.
 fn Floor.stop_overdue(edit self, edit job: Job) {
   for envelope in Envelope.all {
-    if @lanes[Int(envelope)].time_left is some(left) and left <= 0s {
-      @report_stop(edit job, envelope, "took too long")
-      @stop(envelope)
+    match @lanes[Int(envelope)].phase {
+      :working(left) if left <= 0s => {
+        @report_stop(edit job, envelope, "took too long")
+        @stop(envelope)
+      }
+      :stopping(kill_at) if kill_at <= Clock.monotonic() => @kill(envelope)
+      else => {}
     }
   }
 }
@@ -233,11 +274,13 @@ fn Floor.handle(edit self, edit job: Job, take news: children.Event<Envelope>) {
   match take news {
     :output(envelope, output) => @hear(edit job, envelope, output)
     :exited(envelope, result) => {
-      if result.status is not :exited(0) or @lanes[Int(envelope)].has_more_to_send() {
+      if @lanes[Int(envelope)].phase is :stopping(_) | :killed {
+        @report_stop(edit job, envelope, "was stopped")
+      } else if result.status is not :exited(0) or @lanes[Int(envelope)].has_more_to_send() {
         @report_stop(edit job, envelope, pieces.describe_end(result))
       }
 
-      @lanes[Int(envelope)].time_left = none
+      @lanes[Int(envelope)].phase = :absent
       if not @finish_off(result) {
         @withhold_rest(edit job, envelope, "the {envelope} printer couldn't be killed")
       }
