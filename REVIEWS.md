@@ -1,4 +1,6 @@
 # Reviews
+Each review describes the program at its commit. Bugs 1 to 3 have since been fixed, and so have the
+deleted spool and the dropped columns.
 
 ## 2027-01-07, at 69dbe3c
 Two bugs, both in how a printer ends. Neither printed a piece twice or lost a record.
