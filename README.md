@@ -180,10 +180,10 @@ Checked on every call, which the rules above rely on:
 - A piece is withheld if its SHA-256 has changed in the spool.
 - Each line of the journal has to have the right checksum and number.
 
-Only tested: timeouts, signals, the 3 s, a full disk, the spool's privacy, that a user's files in the spool are
-kept, and the demo commands. Simulated kills, power cuts, disk faults and two runs at once never print
-a piece twice. The scripts in test/ run real processes, and compare the lists and tickets with the demo
-printer's paper.
+Only tested: timeouts, signals, a stopped printer's 3 s, a full disk, the spool's privacy, that a
+user's files in the spool are kept, and the demo commands. Simulated kills, power cuts, disk faults and
+two runs at once never print a piece twice. The scripts in test/ run real processes, and compare the
+lists and tickets with the demo printer's paper.
 
 Also only tested: that `settle`, `scrap`, `pull`, `release` and `mail` refuse just what they should,
 and otherwise do all that they're told, or none of it after a crash. They're compared with a plain

@@ -51,6 +51,7 @@ case $2 in
   group-killed) kill -KILL 0 ;;
   parent-killed) kill -KILL $PPID ;;
   parent-killed-in-stop) trap 'kill -KILL $PPID' TERM; echo toner low ;;
+  parent-killed-last) trap '(sleep 0.3; kill -KILL $PPID) > /dev/null & exit 0' TERM; echo jam ;;
 esac
 sleep 30 & wait
 END
@@ -87,7 +88,7 @@ try() {
 }
 
 for worker in pipeline daemon nested forking; do
-  for end in exits killed group-killed parent-killed parent-killed-in-stop; do
+  for end in exits killed group-killed parent-killed parent-killed-in-stop parent-killed-last; do
     for restarts in 0 1; do
       { try $worker $end $restarts; : > finished; } >> problems &
     done
@@ -96,4 +97,4 @@ for worker in pipeline daemon nested forking; do
 done
 
 diff /dev/null problems
-[ "$(ls ./*/finished | wc -l)" = 40 ]
+[ "$(ls ./*/finished | wc -l)" = 48 ]
