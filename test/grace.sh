@@ -1,6 +1,6 @@
 #!/bin/sh
 # Tells a real printer to stop, and checks that it can still confirm what it has.
-set -eu
+. "$(dirname "$0")/helpers.sh"
 
 cat > render.sh <<'END'
 read -r row
@@ -16,15 +16,9 @@ read -r word id tray sheets bytes; read -r sides
 sleep 60 & wait
 END
 
-echo account,name,household,address,zip > customers.csv
-for n in 1 2 3 4 5; do echo "A$n,Customer $n,H$n,$n Elm St,0210$n" >> customers.csv; done
-
 echo "A printer that times out with 70,000 bytes waiting for it"
-"$PROGRAM" new job customers.csv
-"$PROGRAM" print job --renderer 'sh render.sh 70000' --letter 'sh late.sh' --flat false \
-  --parcel false --printer-timeout 2s > out 2> err || [ $? = 1 ]
-grep -q 'took too long' err
-diff - out <<END
+new_job 3 3 3 3 3
+check 1 print 'sh render.sh 70000' 'sh late.sh' false --printer-timeout 2s <<END
            households      pages     sheets
 confirmed           1          3          2
 withheld            3          9          6
@@ -32,6 +26,7 @@ uncertain           1          3          2
 total               5         15         10
 Look for H2 in tray 1: the printer reported 0 of 2 sheets.
 END
+grep -q 'took too long' err
 
 # stuck.sh CAUSE SEQUEL has all of H1, and has asked for H2. It confirms H1 1 s after it's told to
 # stop, and then exits or stays.
@@ -48,9 +43,7 @@ END
 
 # try BYTES CAUSE SEQUEL
 try() {
-  mkdir "$1-$2-$3"
-  cd "$1-$2-$3"
-  "$PROGRAM" new job ../customers.csv
+  new_job 3 3 3 3 3
   case $2 in signals) timeout=1m ;; *) timeout=4s ;; esac
 
   # The shell above the printer dies of the signal at once.
@@ -75,11 +68,9 @@ echo "Whatever stops it, and whatever the size of the waiting piece"
 for bytes in 1 60000 70000 3000000; do
   for cause in timeout paused signals; do
     for sequel in exits stays; do
-      { try $bytes $cause $sequel; : > finished; } >> problems &
+      start_case try $bytes $cause $sequel
     done
   done
 done
 
-wait
-diff /dev/null problems
-[ "$(ls ./*/finished | wc -l)" = 24 ]
+expect_cases_passed 24

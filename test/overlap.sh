@@ -1,12 +1,12 @@
 #!/bin/sh
 # Ends a printer in each way, with each kind of process at work below it. None of it may be left
 # when the next copy starts or the run ends, and nothing else may be killed.
-set -eu
+. "$(dirname "$0")/helpers.sh"
 
 cat > render.sh <<'END'
 read -r row
 account=${row#*\"account\":\"}
-case $row in *Large*) pages=13 ;; *) pages=1 ;; esac
+case $row in *'"name":"13"'*) pages=13 ;; *) pages=1 ;; esac
 printf '%s\f' $(seq $pages)
 echo "end ${account%%\"*} $pages"
 END
@@ -61,17 +61,9 @@ timeout 60 sh -c 'until grep -q "the letter printer" err; do sleep 0.05; done'
 sleep 0.5
 END
 
-cat > customers.csv <<'END'
-account,name,household,address,zip
-A1,Small,H1,1 Elm St,02101
-A2,Large,H2,2 Elm St,02102
-END
-
 # try WORKER END RESTARTS
 try() {
-  mkdir "$1-$2-$3"
-  cd "$1-$2-$3"
-  "$PROGRAM" new job ../customers.csv
+  new_job 1 13
 
   # Mailroom inherits a child from its shell, as it does after `2> >(tee log)`. That and the flat
   # printer are still there when the letter printer ends.
@@ -90,11 +82,10 @@ try() {
 for worker in pipeline daemon nested forking; do
   for end in exits killed group-killed parent-killed parent-killed-in-stop parent-killed-last; do
     for restarts in 0 1; do
-      { try $worker $end $restarts; : > finished; } >> problems &
+      start_case try $worker $end $restarts
     done
   done
   wait
 done
 
-diff /dev/null problems
-[ "$(ls ./*/finished | wc -l)" = 48 ]
+expect_cases_passed 48

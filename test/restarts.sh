@@ -1,32 +1,6 @@
 #!/bin/sh
 # Starts stopped printers again, with the built program and real children.
-set -eu
-
-# check CODE ARGUMENT... expects that exit code, and the output that's on its standard input.
-check() {
-  expected=$1
-  shift
-  code=0
-  "$PROGRAM" "$@" < /dev/null > out 2> err || code=$?
-  [ "$code" = "$expected" ] || { echo "$*: exit code $code, not $expected: $(cat err)"; exit 1; }
-  diff - out
-}
-
-# new_job N has the households H1 to HN.
-new_job() {
-  rm -rf job
-  echo account,name,household,address,zip > customers.csv
-  for n in $(seq "$1"); do echo "A$n,Customer $n,H$n,$n Elm St,0210$n" >> customers.csv; done
-  check 0 new job customers.csv < /dev/null
-}
-
-# print CODE RENDERER LETTER_PRINTER FLAT_PRINTER [OPTION...]
-print() {
-  expected=$1 renderer=$2 letter=$3 flat=$4
-  shift 4
-  check "$expected" print job --renderer "$renderer" --letter "$letter" --flat "$flat" \
-    --parcel 'sh printer.sh 9 0' "$@"
-}
+. "$(dirname "$0")/helpers.sh"
 
 cat > letters.sh <<'END'
 read -r row
@@ -66,8 +40,8 @@ END
 good='sh printer.sh 9 0'
 
 echo "A restarted printer fills the same tray, until its restarts are used up"
-new_job 6
-print 1 'sh letters.sh' 'sh printer.sh 2 1' "$good" --tray-sheets 6 --restarts 1 <<END
+new_job 3 3 3 3 3 3
+check 1 print 'sh letters.sh' 'sh printer.sh 2 1' "$good" --tray-sheets 6 --restarts 1 <<END
            households      pages     sheets
 confirmed           4         12          8
 withheld            2          6          4
@@ -80,7 +54,7 @@ mailroom: starting the letter printer again (1 of 1)
 mailroom: the letter printer exited with code 1
 END
 
-check 1 mail job 1 <<END
+check 1 mailroom mail job 1 <<END
            households      pages     sheets
 confirmed           4         12          8
 withheld            2          6          4
@@ -97,17 +71,17 @@ uncertain           0          0          0
 total               6         18         12
 Mailed: 1 tray, 3 pieces.
 END
-print 1 'sh letters.sh' 'sh printer.sh 1 1' "$good" < one-left
+check 1 print 'sh letters.sh' 'sh printer.sh 1 1' "$good" < one-left
 echo 'mailroom: the letter printer exited with code 1' | diff - err
 
-print 1 'sh letters.sh' 'sh printer.sh 0 0' "$good" --restarts 3 < one-left
+check 1 print 'sh letters.sh' 'sh printer.sh 0 0' "$good" --restarts 3 < one-left
 grep -q 'starting the letter printer again (3 of 3)' err
 
-print 2 'sh letters.sh' "$good" "$good" --restarts -1 < /dev/null
+check 2 print 'sh letters.sh' "$good" "$good" --restarts -1 < /dev/null
 grep -q -- --restarts err
 
 echo "Each printer has its own count, whatever stops it"
-new_job 4
+new_job 3 13 3 13
 cat > all-four <<END
            households      pages     sheets
 confirmed           4         32         18
@@ -115,8 +89,8 @@ withheld            0          0          0
 uncertain           0          0          0
 total               4         32         18
 END
-print 0 'sh mixed.sh' 'sh printer.sh 1 0' 'exec sh balky.sh' --printer-timeout 2s --restarts 2 \
-  < all-four
+check 0 print 'sh mixed.sh' 'sh printer.sh 1 0' 'exec sh balky.sh' --printer-timeout 2s \
+  --restarts 2 < all-four
 grep -q 'starting the letter printer again (1 of 2)' err
 grep -q 'starting the flat printer again (2 of 2)' err
 
@@ -138,7 +112,7 @@ $good
 : > restored
 ln -s /bin/sh bin/sh
 END
-new_job 4
+new_job 3 13 3 13
 PATH=$PWD/bin "$PROGRAM" print job --renderer 'sh mixed.sh' --letter 'sh takes.sh' \
   --flat 'sh restores.sh' --parcel "$good" --restarts 100000 > out 2> err || tail -3 err
 diff all-four out
@@ -164,8 +138,8 @@ case $(wc -l < starts) in
   *) exit 7 ;;
 esac
 END
-new_job 1
-print 1 'sh letters.sh' 'exec sh stubborn.sh' "$good" --restarts 2 < unprinted
+new_job 3
+check 1 print 'sh letters.sh' 'exec sh stubborn.sh' "$good" --restarts 2 < unprinted
 [ ! -e overlapped ]
 [ "$(wc -l < starts)" = 3 ]
 grep -q 'the letter printer exited with code 7$' job/reprint.csv
@@ -185,8 +159,8 @@ case $(tr '\0' ' ' < /proc/$PPID/cmdline) in stet-exec*) kill -KILL $PPID;; esac
 sleep 2
 exit 1
 END
-new_job 3
-print 1 'sh letters.sh' 'exec sh twin.sh' "$good" --restarts 1 <<END
+new_job 3 3 3
+check 1 print 'sh letters.sh' 'exec sh twin.sh' "$good" --restarts 1 <<END
            households      pages     sheets
 confirmed           0          0          0
 withheld            2          6          4

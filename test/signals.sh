@@ -1,15 +1,12 @@
 #!/bin/sh
 # Signals and kills the built program while it prints, and checks the reports against the paper.
-set -eu
-here=$(dirname "$0")
-printer='"$PROGRAM" demo-printer paper --sheet-time 5ms'
-
-audit() { python3 "$here/audit.py" customers.csv job paper 500; }
+. "$(dirname "$0")/helpers.sh"
+printer="$demo_printer --sheet-time 5ms"
 
 # Returns once the run has confirmed another piece.
 start_printing() {
   before=$(grep -c confirmed job/journal || true)
-  "$PROGRAM" print job --renderer '"$PROGRAM" demo-renderer' \
+  "$PROGRAM" print job --renderer "$demo_renderer" \
     --letter "$printer" --flat "$printer" --parcel "$printer" > out 2> err &
   pid=$!
   until [ "$(grep -c confirmed job/journal || true)" -gt "$before" ]; do
@@ -24,8 +21,7 @@ expect_end() {
   [ "$code" = "$1" ] || { echo "exit code $code, not $1: $(cat err)"; exit 1; }
 }
 
-"$PROGRAM" demo-customers --households 400 > customers.csv
-"$PROGRAM" new job customers.csv
+new_demo_job 400
 
 echo "SIGTERM leaves nothing uncertain"
 start_printing
@@ -40,7 +36,7 @@ for _ in 1 2 3; do
   start_printing
   kill -KILL "$pid"
   expect_end 137
-  "$PROGRAM" report job > out || [ $? = 1 ]
+  mailroom report job > out || [ $? = 1 ]
   sleep 0.3
   audit
 done
@@ -51,7 +47,6 @@ wait "$pid" || [ $? = 1 ]
 audit
 
 echo "A signal that comes while standard error is full still prevents a restart"
-"$PROGRAM" demo-customers --households 5 > customers.csv
 mkfifo pipe
 
 # The printer fills the pipe but for that many pages, and a line waits until a whole page is free.
@@ -61,9 +56,9 @@ import fcntl, mmap, os, sys
 os.write(2, b"\n" * (fcntl.fcntl(2, fcntl.F_GETPIPE_SZ) - int(sys.argv[1]) * mmap.PAGESIZE))
 END
 for room in 0 1; do
-  rm -rf job starts filled
-  "$PROGRAM" new job customers.csv
-  "$PROGRAM" print job --renderer '"$PROGRAM" demo-renderer' --flat "$printer" --parcel "$printer" \
+  rm -f starts filled
+  new_demo_job 5
+  "$PROGRAM" print job --renderer "$demo_renderer" --flat "$printer" --parcel "$printer" \
     --letter "echo >> starts; python3 fills.py $room; : > filled; exit 1" --restarts 1 \
     > out 2> pipe &
   pid=$!

@@ -1,25 +1,17 @@
 #!/bin/sh
 # Keeps a user's own things at JOB/spool, with the built program and a real disk.
-set -eu
-
-expect_exit() {
-  expected=$1
-  shift
-  code=0
-  "$PROGRAM" "$@" > out 2> err || code=$?
-  [ "$code" = "$expected" ] || { echo "$*: exit code $code, not $expected: $(cat err)"; exit 1; }
-}
+. "$(dirname "$0")/helpers.sh"
 
 snapshot() { find job/spool elsewhere -printf '%p %y %m %s %l\n' | sort; }
 
 # Only print minds what's there, and it changes nothing.
 expect_kept() {
   snapshot > before
-  expect_exit 2 release job H1
+  expect_exit 2 mailroom release job H1
   grep -q "isn't pulled" err
-  expect_exit 1 report job
+  expect_exit 1 mailroom report job
   cksum job/journal job/*.csv job/tickets.txt > sums
-  expect_exit 2 print job --renderer ': > rendered' --letter false --flat false --parcel false
+  expect_exit 2 print ': > rendered' false false
   grep -q job/spool err
   [ ! -s out ]
   [ ! -e rendered ]
@@ -28,8 +20,7 @@ expect_kept() {
   rm -r job/spool
 }
 
-printf 'account,name,household,address,zip\nA1,Ann,H1,1 Elm St,02101\n' > customers.csv
-expect_exit 0 new job customers.csv
+new_job 1
 mkdir elsewhere
 echo 'Keep this.' > elsewhere/0
 
