@@ -2,13 +2,6 @@
 # Tells a real printer to stop, and checks that it can still confirm what it has.
 . "$(dirname "$0")/helpers.sh"
 
-cat > render.sh <<'END'
-read -r row
-account=${row#*\"account\":\"}
-head -c "$1" /dev/zero | tr '\0' x
-printf '\f\f\fend %s 3\n' "${account%%\"*}"
-END
-
 cat > late.sh <<'END'
 trap 'sleep 0.5; echo "done $id $sheets"; exit' TERM
 echo ready; echo ready
@@ -18,7 +11,7 @@ END
 
 echo "A printer that times out with 70,000 bytes waiting for it"
 new_job 3 3 3 3 3
-check 1 print 'sh render.sh 70000' 'sh late.sh' false --printer-timeout 2s <<END
+check 1 print "$renderer 70000" 'sh late.sh' false --printer-timeout 2s <<END
            households      pages     sheets
 confirmed           1          3          2
 withheld            3          9          6
@@ -47,7 +40,7 @@ try() {
   case $2 in signals) timeout=1m ;; *) timeout=4s ;; esac
 
   # The shell above the printer dies of the signal at once.
-  "$PROGRAM" print job --renderer "sh ../render.sh $1" --letter "sh ../stuck.sh $2 $3; :" \
+  "$PROGRAM" print job --renderer "$renderer $1" --letter "sh ../stuck.sh $2 $3; :" \
     --flat false --parcel false --printer-timeout $timeout > out 2> err &
   pid=$!
   timeout 30 sh -c 'until [ -e stuck ]; do sleep 0.02; done'

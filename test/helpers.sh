@@ -5,6 +5,12 @@ export TEST
 
 mailroom() { "$PROGRAM" "$@"; }
 
+# Shell lines for mailroom to run. The first two are for new_job, and the others for new_demo_job.
+renderer='sh "$TEST/children/renderer.sh"'
+printer='sh "$TEST/children/printer.sh"'
+demo_renderer='"$PROGRAM" demo-renderer'
+demo_printer='"$PROGRAM" demo-printer paper'
+
 # expect_exit CODE COMMAND... leaves what the command wrote in the files out and err.
 expect_exit() {
   expected=$1
@@ -49,9 +55,6 @@ print() {
   shift 3
   mailroom print job --renderer "$render" --letter "$letter" --flat "$other" --parcel "$other" "$@"
 }
-
-demo_renderer='"$PROGRAM" demo-renderer'
-demo_printer='"$PROGRAM" demo-printer paper'
 
 # Compares a demo job's reports with the demo printer's paper.
 audit() { python3 "$TEST/audit.py" customers.csv job paper 500; }

@@ -2,25 +2,9 @@
 # Follows six households from the printer to the door, with the built program and real children.
 . "$(dirname "$0")/helpers.sh"
 
-cat > render.sh <<'END'
-read -r row
-account=${row#*\"account\":\"}
-printf 'one\ftwo\fthree\fend %s 3\n' "${account%%\"*}"
-END
-
-cat > printer.sh <<'END'
-echo ready
-while read -r word id tray sheets bytes; do
-  read -r sides
-  [ "$id" = "$1" ] && exit 1
-  echo "done $id $sheets"
-  echo ready
-done
-END
-
 new_job 3 3 3 3 3 3
 
-check 1 print 'sh render.sh' 'sh printer.sh H6' 'sh printer.sh' --tray-sheets 4 <<END
+check 1 print "$renderer" "$printer jams H6" "$printer" --tray-sheets 4 <<END
            households      pages     sheets
 confirmed           5         15         10
 withheld            0          0          0
@@ -75,7 +59,7 @@ Pulled: 1 household.
 Mailed: 2 trays, 3 pieces.
 END
 
-check 0 print 'sh render.sh' 'sh printer.sh' 'sh printer.sh' --tray-sheets 4 <<END
+check 0 print "$renderer" "$printer" "$printer" --tray-sheets 4 <<END
            households      pages     sheets
 confirmed           5         15         10
 withheld            1          3          2

@@ -3,21 +3,6 @@
 # when the next copy starts or the run ends, and nothing else may be killed.
 . "$(dirname "$0")/helpers.sh"
 
-cat > render.sh <<'END'
-read -r row
-account=${row#*\"account\":\"}
-case $row in *'"name":"13"'*) pages=13 ;; *) pages=1 ;; esac
-printf '%s\f' $(seq $pages)
-echo "end ${account%%\"*} $pages"
-END
-
-cat > prints.sh <<'END'
-while echo ready; read -r word id tray sheets bytes; do
-  read -r sides
-  echo "done $id $sheets"
-done
-END
-
 # It holds the lock for as long as it lives, and shares no pipe with mailroom.
 cat > work.sh <<'END'
 exec < /dev/null > /dev/null 2>&1 9> lock
@@ -34,7 +19,7 @@ END
 cat > letter.sh <<'END'
 if [ -e working ]; then
   flock -n lock true || : > overlapped
-  exec sh ../prints.sh
+  exec sh "$TEST/children/printer.sh"
 fi
 
 case $1 in
@@ -68,8 +53,8 @@ try() {
   # Mailroom inherits a child from its shell, as it does after `2> >(tee log)`. That and the flat
   # printer are still there when the letter printer ends.
   sh -c '(sh ../linger.sh && : > spared) & exec "$@"' sh \
-    "$PROGRAM" print job --renderer 'sh ../render.sh' --letter "exec sh ../letter.sh $1 $2" \
-    --flat 'sh ../linger.sh && sh ../prints.sh' --parcel false --restarts "$3" > out 2> err \
+    "$PROGRAM" print job --renderer "$renderer" --letter "exec sh ../letter.sh $1 $2" \
+    --flat "sh ../linger.sh && $printer" --parcel false --restarts "$3" > out 2> err \
     || [ $? = 1 ]
 
   [ ! -e overlapped ] || echo "$*: two copies ran at once"

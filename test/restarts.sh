@@ -2,46 +2,15 @@
 # Starts stopped printers again, with the built program and real children.
 . "$(dirname "$0")/helpers.sh"
 
-cat > letters.sh <<'END'
-read -r row
-account=${row#*\"account\":\"}
-printf 'one\ftwo\fthree\fend %s 3\n' "${account%%\"*}"
-END
-
-cat > mixed.sh <<'END'
-read -r row
-account=${row#*\"account\":\"}
-account=${account%%\"*}
-case $account in
-  A1|A3) printf 'one\ftwo\fthree\fend %s 3\n' "$account" ;;
-  *) printf '%s\f' 1 2 3 4 5 6 7 8 9 10 11 12 13; echo "end $account 13" ;;
-esac
-END
-
-# printer.sh PIECES CODE prints that many pieces, and exits with that code.
-cat > printer.sh <<'END'
-left=$1
-while [ "$left" -gt 0 ]; do
-  echo ready
-  read -r word id tray sheets bytes || exit 0
-  read -r sides
-  echo "done $id $sheets"
-  left=$((left - 1))
-done
-exit "$2"
-END
-
 cat > balky.sh <<'END'
 if [ ! -e hung ]; then : > hung; exec sleep 8; fi
 if [ ! -e spoke ]; then : > spoke; echo toner low; exec sleep 8; fi
-exec sh printer.sh 9 0
+exec sh "$TEST/children/printer.sh"
 END
-
-good='sh printer.sh 9 0'
 
 echo "A restarted printer fills the same tray, until its restarts are used up"
 new_job 3 3 3 3 3 3
-check 1 print 'sh letters.sh' 'sh printer.sh 2 1' "$good" --tray-sheets 6 --restarts 1 <<END
+check 1 print "$renderer" "$printer quits 2 1" "$printer" --tray-sheets 6 --restarts 1 <<END
            households      pages     sheets
 confirmed           4         12          8
 withheld            2          6          4
@@ -71,13 +40,13 @@ uncertain           0          0          0
 total               6         18         12
 Mailed: 1 tray, 3 pieces.
 END
-check 1 print 'sh letters.sh' 'sh printer.sh 1 1' "$good" < one-left
+check 1 print "$renderer" "$printer quits 1 1" "$printer" < one-left
 echo 'mailroom: the letter printer exited with code 1' | diff - err
 
-check 1 print 'sh letters.sh' 'sh printer.sh 0 0' "$good" --restarts 3 < one-left
+check 1 print "$renderer" "$printer quits 0 0" "$printer" --restarts 3 < one-left
 grep -q 'starting the letter printer again (3 of 3)' err
 
-check 2 print 'sh letters.sh' "$good" "$good" --restarts -1 < /dev/null
+check 2 print "$renderer" "$printer" "$printer" --restarts -1 < /dev/null
 grep -q -- --restarts err
 
 echo "Each printer has its own count, whatever stops it"
@@ -89,7 +58,7 @@ withheld            0          0          0
 uncertain           0          0          0
 total               4         32         18
 END
-check 0 print 'sh mixed.sh' 'sh printer.sh 1 0' 'exec sh balky.sh' --printer-timeout 2s \
+check 0 print "$renderer" "$printer quits 1 0" 'exec sh balky.sh' --printer-timeout 2s \
   --restarts 2 < all-four
 grep -q 'starting the letter printer again (1 of 2)' err
 grep -q 'starting the flat printer again (2 of 2)' err
@@ -100,7 +69,7 @@ mkdir bin
 ln -s /bin/sh bin/sh
 cat > takes.sh <<END
 PATH='$PATH'
-if [ -e restored ]; then exec $good; fi
+if [ -e restored ]; then exec $printer; fi
 until [ -e running ]; do sleep 0.02; done
 rm bin/sh
 END
@@ -108,13 +77,13 @@ cat > restores.sh <<END
 PATH='$PATH'
 : > running
 until grep -q "couldn't be run" err; do sleep 0.02; done
-$good
+$printer
 : > restored
 ln -s /bin/sh bin/sh
 END
 new_job 3 13 3 13
-PATH=$PWD/bin "$PROGRAM" print job --renderer 'sh mixed.sh' --letter 'sh takes.sh' \
-  --flat 'sh restores.sh' --parcel "$good" --restarts 100000 > out 2> err || tail -3 err
+PATH=$PWD/bin "$PROGRAM" print job --renderer "$renderer" --letter 'sh takes.sh' \
+  --flat 'sh restores.sh' --parcel "$printer" --restarts 100000 > out 2> err || tail -3 err
 diff all-four out
 
 cat > unprinted <<END
@@ -139,7 +108,7 @@ case $(wc -l < starts) in
 esac
 END
 new_job 3
-check 1 print 'sh letters.sh' 'exec sh stubborn.sh' "$good" --restarts 2 < unprinted
+check 1 print "$renderer" 'exec sh stubborn.sh' "$printer" --restarts 2 < unprinted
 [ ! -e overlapped ]
 [ "$(wc -l < starts)" = 3 ]
 grep -q 'the letter printer exited with code 7$' job/reprint.csv
@@ -150,7 +119,7 @@ cat > twin.sh <<'END'
 # A second copy prints only if the first is still at work.
 if [ -e twin-lock ]; then
   flock -w 0.5 twin-lock true && exit 1
-  exec sh printer.sh 9 0
+  exec sh "$TEST/children/printer.sh"
 fi
 exec 9> twin-lock; flock 9
 echo ready
@@ -160,7 +129,7 @@ sleep 2
 exit 1
 END
 new_job 3 3 3
-check 1 print 'sh letters.sh' 'exec sh twin.sh' "$good" --restarts 1 <<END
+check 1 print "$renderer" 'exec sh twin.sh' "$printer" --restarts 1 <<END
            households      pages     sheets
 confirmed           0          0          0
 withheld            2          6          4

@@ -1,13 +1,13 @@
 #!/bin/sh
 # Signals and kills the built program while it prints, and checks the reports against the paper.
 . "$(dirname "$0")/helpers.sh"
-printer="$demo_printer --sheet-time 5ms"
+slow="$demo_printer --sheet-time 5ms"
 
 # Returns once the run has confirmed another piece.
 start_printing() {
   before=$(grep -c confirmed job/journal || true)
   "$PROGRAM" print job --renderer "$demo_renderer" \
-    --letter "$printer" --flat "$printer" --parcel "$printer" > out 2> err &
+    --letter "$slow" --flat "$slow" --parcel "$slow" > out 2> err &
   pid=$!
   until [ "$(grep -c confirmed job/journal || true)" -gt "$before" ]; do
     kill -0 "$pid"
@@ -58,7 +58,7 @@ END
 for room in 0 1; do
   rm -f starts filled
   new_demo_job 5
-  "$PROGRAM" print job --renderer "$demo_renderer" --flat "$printer" --parcel "$printer" \
+  "$PROGRAM" print job --renderer "$demo_renderer" --flat "$slow" --parcel "$slow" \
     --letter "echo >> starts; python3 fills.py $room; : > filled; exit 1" --restarts 1 \
     > out 2> pipe &
   pid=$!
