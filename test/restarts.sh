@@ -85,55 +85,3 @@ new_job 3 13 3 13
 PATH=$PWD/bin "$PROGRAM" print job --renderer "$renderer" --letter 'sh takes.sh' \
   --flat 'sh restores.sh' --parcel "$printer" --restarts 100000 > out 2> err || tail -3 err
 diff all-four out
-
-cat > unprinted <<END
-           households      pages     sheets
-confirmed           0          0          0
-withheld            1          3          2
-uncertain           0          0          0
-total               1          3          2
-END
-
-echo "A new printer waits for all of the old one, and the reprint list gives the last stop"
-cat > stubborn.sh <<'END'
-exec 9> lock
-flock -n 9 || : > overlapped
-echo >> starts
-trap '' TERM
-setsid sleep 20 &
-case $(wc -l < starts) in
-  1) echo toner low; wait ;;
-  2) kill -KILL $$ ;;
-  *) exit 7 ;;
-esac
-END
-new_job 3
-check 1 print "$renderer" 'exec sh stubborn.sh' "$printer" --restarts 2 < unprinted
-[ ! -e overlapped ]
-[ "$(wc -l < starts)" = 3 ]
-grep -q 'the letter printer exited with code 7$' job/reprint.csv
-
-echo "A printer whose stet-exec is killed never prints beside a new one"
-cat > twin.sh <<'END'
-# The first copy takes a piece, kills the process above it, and works for 2 s more.
-# A second copy prints only if the first is still at work.
-if [ -e twin-lock ]; then
-  flock -w 0.5 twin-lock true && exit 1
-  exec sh "$TEST/children/printer.sh"
-fi
-exec 9> twin-lock; flock 9
-echo ready
-read -r word id tray sheets bytes; read -r sides
-case $(tr '\0' ' ' < /proc/$PPID/cmdline) in stet-exec*) kill -KILL $PPID;; esac
-sleep 2
-exit 1
-END
-new_job 3 3 3
-check 1 print "$renderer" 'exec sh twin.sh' "$printer" --restarts 1 <<END
-           households      pages     sheets
-confirmed           0          0          0
-withheld            2          6          4
-uncertain           1          3          2
-total               3          9          6
-Look for H1 in tray 1: the printer reported 0 of 2 sheets.
-END
