@@ -32,6 +32,9 @@ test "a bad customer file starts no job" with scenarios {
   scenarios.run(main, autostart: false, () => {
     expect run_command("new job -", input: "{header}A1,Ann,H1,1 Elm,10000\nA2,Bo,H1,2 Elm,10000")
       == refusal("household H1 has two addresses")
+    lines = "A1,Ann,H1,1 Elm St,02101\nA2,Bo,H2,2 Elm St,02102\nA3,Cy,H1,1 Elm St,02101-0001\n"
+    write_file("customers.csv", "{header}{lines}")
+    expect run_command("new job customers.csv") == refusal("household H1 has two addresses")
     expect run_command("new job -", input: "{header}A1,Ann,H1,1 Elm,2134")
       == refusal("zip: must look like 02134 or 02134-1001, on line 2")
     expect run_command("new job -", input: [0xff]) == refusal("the customer file isn't UTF-8")
