@@ -1,14 +1,12 @@
 import file_details
 import system { FakeDisk }
-import ./helpers { households_of }
+import ./helpers { create_job }
 import ./ledger { Placement }
 
 with Fs, Disk, FileInfo, FileControl = FakeDisk.new()
 
 const placement = Placement { tray: 0, extent: Extent { pages: 1, sheets: 1 } }
 const sending: List<Event> = [:tray_started(:letter, 5), :changed(0, :sent(placement))]
-
-fn new_job() { create("job", households_of("A1,Ann,H1,1 Elm St,10000")) }
 
 // Leaves the journal as a run does that's killed between writing a record and syncing it.
 fn kill_before_sync(events: List<Event>) {
@@ -17,7 +15,7 @@ fn kill_before_sync(events: List<Event>) {
 }
 
 test "what a command has read from the journal survives a power cut" {
-  new_job()
+  create_job(households: 1)
   kill_before_sync(sending)
   expect Job.open("job").ledger.fates == [:uncertain(placement, 0)]
 
@@ -26,7 +24,7 @@ test "what a command has read from the journal survives a power cut" {
 }
 
 test "a power cut while a killed run's journal is being closed doesn't damage it" {
-  new_job()
+  create_job(households: 1)
 
   // This record spans several of the disk's blocks, which can be lost one by one.
   kill_before_sync([:changed(0, :withheld("long ".repeat(300), none))])
@@ -38,7 +36,7 @@ test "a power cut while a killed run's journal is being closed doesn't damage it
 }
 
 test "opening a job that's closed leaves its journal as it is" {
-  new_job()
+  create_job(households: 1)
   kill_before_sync(sending)
   _ = Job.open("job")
   closed = io.read("job/journal")
@@ -48,7 +46,7 @@ test "opening a job that's closed leaves its journal as it is" {
 
 test "a journal that's cut short anywhere gives what was reported, or is refused and left alone" {
   run_as_written()  // Shorter tests here and in journal.tests are rerun with damaged inputs.
-  new_job()
+  create_job(households: 1)
   reported = report_after(sending + [:changed(0, :confirmed)])
   whole = io.read("job/journal")
   left = whole[..each(0..=whole.size)]
@@ -64,7 +62,7 @@ test "a journal that's cut short anywhere gives what was reported, or is refused
 }
 
 test "a job is refused if its count of reported lines is damaged, but not if it has none" {
-  new_job()
+  create_job(households: 1)
   reported = report_after(sending)
   io.save("job/lines-reported", "")
   expect Job.open("job") fails _
@@ -127,7 +125,7 @@ fn everything() -> List<(Text, system.FileKind, Int)> {
 }
 
 test "opening a job removes a killed run's statements, and nothing else" (things: Map<Name, Kind>) {
-  create("job", households_of("A1,Ann,H1,1 Elm,10000\nA2,Bo,H2,2 Elm,10000"))
+  create_job(households: 2)
   put("elsewhere", :folder)
   io.make_folders("job/spool")
   is_ours = things.map((name, kind) => name.is_ours and kind is :file)
@@ -147,7 +145,7 @@ test "opening a job removes a killed run's statements, and nothing else" (things
 }
 
 test "a spool that isn't a folder that we can read is left alone" {
-  new_job()
+  create_job(households: 1)
   put("elsewhere", :folder)
   kind: Kind = each(:file, :link, :pipe, :folder)
   put("job/spool", kind)
@@ -163,7 +161,7 @@ type Few = Int where 0 <= it <= 2
 type Step = start_tray | send(Few, tray: Few) | confirm(Few) | destroy(Few) | commit | kill
 
 test "a job that's opened again has the ledger that was last committed" (steps: List<Step>) {
-  create("job", households_of("A1,Ann,H1,1 Elm,10000\nA2,Bo,H2,2 Elm,10000\nA3,Cy,H3,3 Elm,10000"))
+  create_job(households: 3)
   var committed = Job.open("job").ledger
   for run in steps.split_where(step => step is :kill) {
     var job = Job.open("job")

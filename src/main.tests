@@ -1,7 +1,6 @@
 // These tests run the real main on a simulated machine.
 import server/scenarios { CommandResult, main_host, read_file, run_command, write_file }
-import ./fakes { damage_journal, new_job, notes, paper, print, rows, scene, statuses }
-import ./helpers { header }
+import ./helpers { damage_journal, header, new_job, notes, paper, print, rows, scene, statuses }
 
 test "made-up customers are valid, and a seed repeats them" with scenarios {
   scenarios.run(main, autostart: false, () => {

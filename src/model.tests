@@ -1,7 +1,7 @@
 // Compares the commands with a plain model, which shares no code with them. Its job has four
 // households of one sheet each, and a tray holds two.
 import server/scenarios { read_file, run_command }
-import ./fakes { new_job, paper, print_command, rows, scene }
+import ./helpers { new_job, paper, print_command, rows, scene }
 
 type Number = Int where 1 <= it <= 4
 

@@ -1,7 +1,7 @@
 import server/scenarios {
   main_host, power_loss, read_file, run_command, start_command, wait, write_file,
 }
-import ./fakes {
+import ./helpers {
   damage_journal, new_job, notes, paper, print, print_command, rows, scene, statuses,
 }
 

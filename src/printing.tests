@@ -1,8 +1,9 @@
 import exec { FakeExec, Orphan, Scripts }
 import system { FakeDisk }
 import server/scenarios { read_file, start_command, wait, write_file }
-import ./fakes { new_job, notes, paper, print, print_command, rows, scene, statuses }
-import ./helpers { households_of, piece_of }
+import ./helpers {
+  create_job, new_job, notes, paper, piece_of, print, print_command, rows, scene, statuses,
+}
 
 test "each piece goes whole to its printer, in postal order, and fills trays" with scenarios {
   scene(() => {
@@ -198,7 +199,7 @@ type Ending = whole | left_an_orphan | outlasted_kill | orphan_outlasted_kill | 
 test "a printer is started again only if all of it was seen to end"
     with Fs, Disk, FileInfo, FileControl = FakeDisk.new(), Exec, Scripts = FakeExec.new() {
   ending = each(Ending.all)
-  job.create("job", households_of("A1,Ann,H1,1 Elm St,10000"))
+  create_job(households: 1)
   var job = Job.open("job")
   spool = Spool.create("spool")
   lanes: List<Lane> = [Lane { printer: Printer.new([spool.put(0, piece_of("H1", sheets: 1))], 1) }]

@@ -1,6 +1,6 @@
 import exec
 import server/scenarios { now, read_file }
-import ./fakes { new_job, notes, paper, print, rows, scene }
+import ./helpers { new_job, notes, paper, print, rows, scene }
 
 test "one bad rendering withholds its whole household, and says why" with scenarios {
   scene(() => {
