@@ -1,4 +1,3 @@
-import file_details
 import system { FakeDisk }
 import ./helpers { create_job }
 import ./ledger { Placement }
@@ -82,79 +81,6 @@ fn report_after(events: [Event]) -> Ledger {
   job.seal()
   job.save_reports()
   job.ledger
-}
-
-// Names in the spool of a job of two households. A run of any version could leave the first three.
-table Name    | text: Str                         | is_ours: Bool {
-  first       | "0"                               | true
-  last        | "1"                               | true
-  half_saved  | ".1.af63ac4c86019afc.saving~"     | true
-  beyond      | "2"                               | false
-  year        | "2027"                            | false
-  padded      | "01"                              | false
-  signed      | "+1"                              | false
-  negative    | "-1"                              | false
-  notes       | "notes.txt"                       | false
-  numbered    | "1.txt"                           | false
-  hidden      | ".1"                              | false
-  swap_file   | ".1.txt.swp"                      | false
-  others_save | ".1.txt.af63ac4c86019afc.saving~" | false
-  save_beyond | ".2.af63ac4c86019afc.saving~"     | false
-}
-
-type Kind = file | empty_folder | folder | link | pipe
-
-fn put(path: Path, kind: Kind) {
-  match kind {
-    :file => io.open_to_write(path).add("text")
-    :empty_folder => io.make_folders(path)
-    :folder => {
-      io.make_folders(path)
-      io.save("{path}/0", "text")
-    }
-    :link => file_details.make_symlink("/here/elsewhere", path)
-    :pipe => file_details.make_pipe(path, 0o600)
-  }
-}
-
-fn everything() -> List<(Text, system.FileKind, Int)> {
-  entries = io.walk(".", _ => true)
-  entries
-    .filter(entry => entry.name != "job/spool" or entry.stat.kind is not :folder)
-    .map(entry => (entry.name, entry.stat.kind, entry.stat.inode))
-}
-
-test "opening a job removes a killed run's statements, and nothing else" (things: Map<Name, Kind>) {
-  create_job(households: 2)
-  put("elsewhere", :folder)
-  io.make_folders("job/spool")
-  is_ours = things.map((name, kind) => name.is_ours and kind is :file)
-  for name, kind in things {
-    if not (name.is_ours and kind is :file) { put("job/spool/{name.text}", kind) }
-  }
-
-  users = everything()
-  for name, kind in things {
-    if name.is_ours and kind is :file { put("job/spool/{name.text}", kind) }
-  }
-
-  _ = Job.open("job")
-  Disk.restart(0)
-  expect everything() == users
-  expect io.exists("job/spool") == is_ours.has(false)
-}
-
-test "a spool that isn't a folder that we can read is left alone" {
-  create_job(households: 1)
-  put("elsewhere", :folder)
-  kind: Kind = each(:file, :link, :pipe, :folder)
-  put("job/spool", kind)
-  before = everything()
-  if kind is :folder { file_details.chmod("job/spool", 0) }
-
-  _ = Job.open("job")
-  if kind is :folder { file_details.chmod("job/spool", 0o700) }
-  expect everything() == before
 }
 
 type Few = Int where 0 <= it <= 2

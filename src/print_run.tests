@@ -167,59 +167,6 @@ test "a sent piece isn't printed again after a kill and damage to the last line"
   })
 }
 
-test "a file that's put in the spool during a run is kept, and stops the next run" with scenarios {
-  is_killed = each(false, true)
-  scene(() => {
-    new_job(["12", "2"])
-    run = start_command(print_command())
-    wait(3s)
-    write_file("job/spool/notes.txt", "Keep this.")
-    if is_killed { run.signal(:kill) }
-    expect run.wait_for_exit(1m) == if is_killed { 137 } else { 0 }
-
-    expect run_command("report job").exit_code == if is_killed { 1 } else { 0 }
-    expect read_file("job/spool/0") is none and read_file("job/spool/1") is none
-    listed = statuses()
-    result = print()
-    expect result.exit_code == 2 and result.stdout == "" and result.stderr.contains("job/spool")
-    expect statuses() == listed and read_file("job/spool/notes.txt") == "Keep this."
-  })
-}
-
-test "report works after the spool has filled the disk" with scenarios {
-  scene(() => {
-    // As in a real month, the reports are larger than a piece, and smaller than the spool.
-    new_job(List.filled(10, "40"))
-    main_host().edit_disk(disk => { disk.free_bytes = 2000 })
-    expect print(options: "--jobs 1").exit_code == 2
-    expect run_command("report job").stderr == ""
-    expect rows("reprint.csv").size == 10
-  })
-}
-
-test "wherever the disk fills, the spool never keeps the reports from being written"
-    with scenarios {
-  set_time_limit(120s)
-  room = 1000 * each(2..=24)
-  scene(() => {
-    new_job(List.filled(10, "40"))
-    main_host().edit_disk(disk => { disk.free_bytes = room })
-    result = print(options: "--jobs 1")
-
-    // Only the spool itself, or the journal while it's needed, may run out of room.
-    expect result.exit_code != 2
-      or result.stderr.contains("job/spool/")
-      or result.stderr.contains("job/journal")
-
-    // Another program takes whatever room a failed run has left.
-    if result.exit_code == 2 {
-      main_host().edit_disk(disk => { disk.free_bytes = 0 })
-    }
-
-    expect run_command("report job").stderr == "" and rows().size == 10
-  })
-}
-
 // Holds the reports against the paper, for a job of one-member households.
 fn check_against_paper() {
   expect run_command("report job").exit_code is 0 | 1

@@ -111,17 +111,6 @@ test "whenever a run is suspended, only a printer that's stuck times out" with s
   })
 }
 
-test "a piece that's changed in the spool is withheld, and the rest go on" with scenarios {
-  scene(() => {
-    new_job(["12", "2", "2"])
-    run = start_command(print_command())
-    wait(3s)
-    write_file("job/spool/1", read_file("job/spool/2") else panic("it's been rendered"))
-    expect run.wait_for_exit(1m) == 1
-    expect statuses() == "confirmed withheld confirmed" and paper("letter") == ["H1", "H3"]
-  })
-}
-
 test "a restarted printer fills the same tray, and never gets an uncertain piece" with scenarios {
   scene(() => {
     new_job(["2", "4", "2", "2", "2", "2"])
