@@ -1,7 +1,7 @@
 // What the tests of several modules share.
 import csv
 import exec
-import server/scenarios { CommandResult, read_file, read_file_bytes, run_command, write_file }
+import server/scenarios { CommandResult, read_file, run_command }
 import ./fakes
 import ./households { Household }
 import ./job
@@ -44,6 +44,10 @@ pub fn print(renderer: Str = "render", letter: Str = "letter", options: Str = ""
   run_command(print_command(renderer, letter, options))
 }
 
+pub fn refusal(message: Str) -> CommandResult {
+  CommandResult { exit_code: 2, stderr: "mailroom: {message}\n" }
+}
+
 // Starts a job whose households H1, H2 and so on are in postal order, though its file has them
 // backward. Each is given as its members' names, joined by +.
 pub fn new_job(households: [Str]) {
@@ -72,11 +76,3 @@ pub fn rows(file: Str = "households.csv") -> List<Row> {
 pub fn notes() -> List<Text> { rows().map(row => row.note) }
 
 pub fn statuses() -> Text { rows().map(row => row.status).join(" ") }
-
-// Changes one byte of a line of the journal, counting back from 1 for its last line.
-pub fn damage_journal(from_end: Int) {
-  var saved = read_file_bytes("job/journal") else panic("there's no journal")
-  ends = List.filled_by(saved.size, at => at).filter(at => saved[at] == '\n')
-  saved[ends[ends.size - from_end] - 1] ^= 1
-  write_file("job/journal", saved)
-}

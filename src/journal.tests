@@ -1,4 +1,5 @@
-import ./helpers { households_of }
+import server/scenarios { read_file, read_file_bytes, run_command, start_command, wait, write_file }
+import ./helpers { households_of, new_job, paper, print, print_command, refusal, scene, statuses }
 import ./ledger { Placement }
 import ./pieces { Extent }
 
@@ -58,4 +59,78 @@ test "a missing, repeated or impossible record is damage" {
 
   unsent = encode(Record { number: 1, events: [:changed(0, :confirmed)] })
   expect replay(all[0] + unsent) fails Damaged { line: 2 }
+}
+
+// Changes one byte of a line of the journal, counting back from 1 for its last line.
+fn damage_journal(from_end: Int) {
+  var saved = read_file_bytes("job/journal") else panic("there's no journal")
+  ends = List.filled_by(saved.size, at => at).filter(at => saved[at] == '\n')
+  saved[ends[ends.size - from_end] - 1] ^= 1
+  write_file("job/journal", saved)
+}
+
+test "damage to the last line loses nothing of a command that ended" with scenarios {
+  is_settled = each(false, true)
+  scene(() => {
+    new_job(["2", "2"])
+    _ = print(letter: "hang:2")
+    if is_settled { _ = run_command("settle job H2 found") }
+    listed = read_file("job/households.csv")
+
+    damage_journal(from_end: 1)
+    _ = run_command("report job")
+    expect read_file("job/households.csv") == listed
+    expect statuses() == if is_settled { "confirmed confirmed" } else { "confirmed uncertain" }
+  })
+}
+
+test "a piece that was reported as uncertain stays so if the last line is damaged" with scenarios {
+  scene(() => {
+    new_job(["2"])
+    run = start_command(print_command(letter: "hang:1"))
+    wait(5s)
+    run.signal(:kill)
+    _ = run.wait_for_exit(1s)
+    expect run_command("report job").stderr == "" and statuses() == "uncertain"
+
+    // Each report has to close the journal again.
+    for _ in 0..2 {
+      damage_journal(from_end: 1)
+      expect run_command("report job").stderr
+        == "mailroom: dropped line 3 of the journal, which was torn or damaged\n"
+      expect statuses() == "uncertain"
+    }
+
+    _ = print()
+    expect paper("letter") == ["H1"]
+  })
+}
+
+test "a sent piece isn't printed again after a kill and damage to the last line" with scenarios {
+  scene(() => {
+    new_job(["2"])
+    run = start_command(print_command(letter: "hang:1"))
+    wait(5s)
+    run.signal(:kill)
+    _ = run.wait_for_exit(1s)
+
+    damage_journal(from_end: 1)
+    _ = print()
+    expect paper("letter") == ["H1"] and statuses() == "uncertain"
+  })
+}
+
+test "a finished job isn't printed again from an older copy of its journal" with scenarios {
+  scene(() => {
+    new_job(["2", "2"])
+    older = read_file("job/journal") else panic("the job has a journal")
+    expect print().exit_code == 0
+
+    write_file("job/journal", older)
+    result = print()
+    expect paper("letter") == ["H1", "H2"] and statuses() == "confirmed confirmed"
+    expect result == refusal(
+      "the journal has lost lines since the last report, so it can't say what was printed"
+    )
+  })
 }

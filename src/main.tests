@@ -1,6 +1,6 @@
 // These tests run the real main on a simulated machine.
 import server/scenarios { CommandResult, main_host, read_file, run_command, write_file }
-import ./helpers { damage_journal, header, new_job, notes, paper, print, rows, scene, statuses }
+import ./helpers { header, new_job, notes, paper, print, refusal, rows, scene, statuses }
 
 test "made-up customers are valid, and a seed repeats them" with scenarios {
   scenarios.run(main, autostart: false, () => {
@@ -9,10 +9,6 @@ test "made-up customers are valid, and a seed repeats them" with scenarios {
     expect run_command("demo-customers --households 30").stdout == file
     expect run_command("demo-customers --households 30 --seed 2").stdout != file
   })
-}
-
-fn refusal(message: Str) -> CommandResult {
-  CommandResult { exit_code: 2, stderr: "mailroom: {message}\n" }
 }
 
 test "a job is never started over" with scenarios {
@@ -93,36 +89,6 @@ test "a confirmed piece that's destroyed is printed again, into a new tray" with
 
     expect print().exit_code == 0 and paper("letter") == ["H1", "H2", "H2"]
     expect rows().filter_map(row => row.tray) == [1, 2]
-  })
-}
-
-test "damage to the last line loses nothing of a command that ended" with scenarios {
-  is_settled = each(false, true)
-  scene(() => {
-    new_job(["2", "2"])
-    _ = print(letter: "hang:2")
-    if is_settled { _ = run_command("settle job H2 found") }
-    listed = read_file("job/households.csv")
-
-    damage_journal(from_end: 1)
-    _ = run_command("report job")
-    expect read_file("job/households.csv") == listed
-    expect statuses() == if is_settled { "confirmed confirmed" } else { "confirmed uncertain" }
-  })
-}
-
-test "a finished job isn't printed again from an older copy of its journal" with scenarios {
-  scene(() => {
-    new_job(["2", "2"])
-    older = read_file("job/journal") else panic("the job has a journal")
-    expect print().exit_code == 0
-
-    write_file("job/journal", older)
-    result = print()
-    expect paper("letter") == ["H1", "H2"] and statuses() == "confirmed confirmed"
-    expect result == refusal(
-      "the journal has lost lines since the last report, so it can't say what was printed"
-    )
   })
 }
 

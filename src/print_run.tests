@@ -1,9 +1,7 @@
 import server/scenarios {
   main_host, power_loss, read_file, run_command, start_command, wait, write_file,
 }
-import ./helpers {
-  damage_journal, new_job, notes, paper, print, print_command, rows, scene, statuses,
-}
+import ./helpers { new_job, notes, paper, print, print_command, rows, scene, statuses }
 
 test "a kill leaves no stale reprint list, and report writes a true one" with scenarios {
   scene(() => {
@@ -19,42 +17,6 @@ test "a kill leaves no stale reprint list, and report writes a true one" with sc
     expect statuses() == "confirmed uncertain withheld"
     expect notes()[1] == "the printer reported 3 of 6 sheets"
     expect read_file("job/spool/2") is none
-  })
-}
-
-test "a piece that was reported as uncertain stays so if the last line is damaged" with scenarios {
-  scene(() => {
-    new_job(["2"])
-    run = start_command(print_command(letter: "hang:1"))
-    wait(5s)
-    run.signal(:kill)
-    _ = run.wait_for_exit(1s)
-    expect run_command("report job").stderr == "" and statuses() == "uncertain"
-
-    // Each report has to close the journal again.
-    for _ in 0..2 {
-      damage_journal(from_end: 1)
-      expect run_command("report job").stderr
-        == "mailroom: dropped line 3 of the journal, which was torn or damaged\n"
-      expect statuses() == "uncertain"
-    }
-
-    _ = print()
-    expect paper("letter") == ["H1"]
-  })
-}
-
-test "a sent piece isn't printed again after a kill and damage to the last line" with scenarios {
-  scene(() => {
-    new_job(["2"])
-    run = start_command(print_command(letter: "hang:1"))
-    wait(5s)
-    run.signal(:kill)
-    _ = run.wait_for_exit(1s)
-
-    damage_journal(from_end: 1)
-    _ = print()
-    expect paper("letter") == ["H1"] and statuses() == "uncertain"
   })
 }
 
