@@ -1,5 +1,6 @@
 // These tests run the real main on a simulated machine.
-import server/scenarios { CommandResult, main_host, read_file, run_command, write_file }
+import tasks
+import server/scenarios { CommandResult, main_host, power_loss, read_file, run_command, write_file }
 import ./helpers { header, new_job, notes, paper, print, refusal, rows, scene, statuses }
 
 test "made-up customers are valid, and a seed repeats them" with scenarios {
@@ -277,5 +278,69 @@ test "a job from before pulls and mailing opens, with nothing pulled or mailed" 
     expect result.exit_code == 0 and result.stdout.lines().size == 5
     expect notes() == [""] and read_file("job/mailed.csv") == mailed_heading
     expect run_command("mail job 1").stdout == "{result.stdout}Mailed: 1 tray, 1 piece.\n"
+  })
+}
+
+// Each command, and the rows of households.csv that it changes. It's given a job in which H1 to H3
+// are confirmed, in trays 1 and 2, H4 is pulled, and H5 is uncertain.
+table Order | line: Str                 | changed: List<Size> | status: Str | note: Str {
+  find      | "settle job H5 found"     | [4]                 | "confirmed" | ""
+  destroy   | "settle job H5 destroyed" | [4]                 | "withheld"  | "destroyed"
+  scrap     | "scrap job 1"             | [0, 1]              | "withheld"  | "destroyed"
+  pull      | "pull job H1 fraud"       | [0]                 | "confirmed" | "pulled: fraud"
+  release   | "release job H4"          | [3]                 | "withheld"  | "not rendered yet"
+  mail      | "mail job 1 2"            | [0, 1, 2]           | "confirmed" | "mailed"
+}
+
+const report_files: List<Text> = [
+  "job/households.csv", "job/reprint.csv", "job/tickets.txt", "job/mailed.csv",
+]
+
+fn standings() -> List<(Text, Text)> { rows().map(row => (row.status, row.note)) }
+
+test "whatever fails, a person's command takes effect whole or not at all" with scenarios {
+  set_time_limit(120s)
+  order = each(Order.all)
+
+  // The commands all save in one way, so it's enough to try one without a power cut afterward.
+  loses_power = order is not :destroy or each(false, true)
+  scene(() => {
+    new_job(["1", "1", "1", "1", "3"])
+    _ = run_command("pull job H4 moved")
+    _ = print(letter: "jam:4", options: "--tray-sheets 2")
+    expect statuses() == "confirmed confirmed confirmed withheld uncertain"
+    expect notes() == ["", "", "", "pulled: moved", "the printer reported 1 of 2 sheets"]
+    before = standings()
+    var after = copy before
+    for at in order.changed { after[at] = (order.status, order.note) }
+
+    result = simulate(() => run_command(order.line))
+    if loses_power { power_loss() }
+    left = report_files.map(path => read_file(path))
+
+    exit_code = run_command("report job").exit_code
+    expect standings() == after or (standings() == before and result.stdout.is_empty())
+    expect exit_code == if order is :find and standings() == after { 0 } else { 1 }
+
+    // No report that it left was stale.
+    for at, path in report_files { expect left[at] is none or left[at] == read_file(path) }
+  })
+}
+
+test "a tray isn't both mailed and pulled from or scrapped, by commands at once" with scenarios {
+  set_time_limit(120s)
+  commands = ["mail job 1", "pull job H1 moved", "scrap job 1"]
+  scene(() => {
+    new_job(["1"])
+    _ = print()
+    results = simulate(only: [], () => tasks.map_index(3, at => run_command(commands[at])))
+    [mailed, pulled, scrapped] =
+      results.map(result => result.exit_code != 2) else panic("there are three commands")
+    expect mailed != (pulled or scrapped)
+
+    _ = run_command("report job")
+    expect statuses() == if scrapped { "withheld" } else { "confirmed" }
+    expect notes()[0]
+      == if mailed { "mailed" } else if pulled { "pulled: moved" } else { "destroyed" }
   })
 }

@@ -77,74 +77,3 @@ test "two runs at once print each piece once" with scenarios {
     expect statuses() == "confirmed confirmed confirmed"
   })
 }
-
-test "whatever fails, a piece is settled or is still uncertain" with scenarios {
-  set_time_limit(120s)
-  scene(() => {
-    new_job(["2", "2"])
-    _ = print(letter: "jam:2")
-    result = simulate(() => run_command("settle job H2 destroyed"))
-    power_loss()
-    expect run_command("report job").exit_code == 1
-    expect statuses() == "confirmed withheld"
-      or (statuses() == "confirmed uncertain" and result.stdout.is_empty())
-  })
-}
-
-const reports: List<Text> = [
-  "job/households.csv", "job/reprint.csv", "job/tickets.txt", "job/mailed.csv",
-]
-
-test "whatever fails, settling leaves no stale report" with scenarios {
-  set_time_limit(120s)
-  scene(() => {
-    new_job(["2", "2"])
-    _ = print(letter: "jam:2")
-    _ = simulate(() => run_command("settle job H2 destroyed"))
-    left = reports.map(path => read_file(path))
-
-    expect run_command("report job").exit_code == 1
-    for at, path in reports { expect left[at] is none or left[at] == read_file(path) }
-  })
-}
-
-test "whatever fails, a person's command takes effect whole or not at all" with scenarios {
-  set_time_limit(120s)
-  before = ",,,pulled: moved"
-  (command, after) = each(
-    ("scrap job 1", "destroyed,destroyed,,pulled: moved"),
-    ("pull job H1 fraud", "pulled: fraud,,,pulled: moved"),
-    ("release job H4", ",,,not rendered yet"),
-    ("mail job 1 2", "mailed,mailed,mailed,pulled: moved"),
-  )
-  scene(() => {
-    new_job(["1", "1", "1", "1"])
-    _ = run_command("pull job H4 moved")
-    _ = print(options: "--tray-sheets 2")
-    result = simulate(() => run_command(command))
-    power_loss()
-    left = reports.map(path => read_file(path))
-
-    expect run_command("report job").exit_code is 0 | 1
-    expect notes().join(",") == after or (notes().join(",") == before and result.stdout.is_empty())
-    for at, path in reports { expect left[at] is none or left[at] == read_file(path) }
-  })
-}
-
-test "a tray isn't both mailed and pulled from or scrapped, by commands at once" with scenarios {
-  set_time_limit(120s)
-  commands = ["mail job 1", "pull job H1 moved", "scrap job 1"]
-  scene(() => {
-    new_job(["1"])
-    _ = print()
-    results = simulate(only: [], () => tasks.map_index(3, at => run_command(commands[at])))
-    [mailed, pulled, scrapped] =
-      results.map(result => result.exit_code != 2) else panic("there are three commands")
-    expect mailed != (pulled or scrapped)
-
-    _ = run_command("report job")
-    expect statuses() == if scrapped { "withheld" } else { "confirmed" }
-    expect notes()[0]
-      == if mailed { "mailed" } else if pulled { "pulled: moved" } else { "destroyed" }
-  })
-}
