@@ -71,16 +71,16 @@ fn Household.add(edit self, customer: Customer) {
 }
 
 // No two households have the same id, and they go by ZIP code, then address, then id.
-pub spec fn is_mailing_list(households: [Household]) -> Bool {
+pub spec fn is_in_postal_order(households: [Household]) -> Bool {
   every later in 0..households.size {
     every earlier in 0..later {
       households[earlier].id != households[later].id
-        and is_mailed_before(households[earlier], households[later])
+        and comes_before(households[earlier], households[later])
     }
   }
 }
 
-spec fn is_mailed_before(a: Household, b: Household) -> Bool {
+spec fn comes_before(a: Household, b: Household) -> Bool {
   if a.zip != b.zip { return a.zip < b.zip }
   if a.address != b.address { a.address < b.address } else { a.id < b.id }
 }
@@ -99,7 +99,7 @@ spec fn can_both_be(a: Customer, b: Customer) -> Bool {
 
 pub fn group(customers: [Customer]) -> List<Household> {
   claim succeeds == is_consistent(customers)
-  claim if succeeds { is_mailing_list(result) }
+  claim if succeeds { is_in_postal_order(result) }
 
   // A household's members are all the customers who name it, in the order they were given.
   claim if succeeds {

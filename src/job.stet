@@ -1,7 +1,7 @@
 // A job is one month's mail. It lives in a folder, which one command at a time may use.
 import error
 import io
-import ./households { Household, is_mailing_list }
+import ./households { Household, is_in_postal_order }
 import ./journal { Record }
 import ./ledger { Event, Ledger }
 import ./pieces { Extent }
@@ -63,7 +63,7 @@ fn path_in(folder: Path, entry: Entry) -> Path { "{folder}/{entry.file_name}" }
 
 pub fn create(folder: Path, take households: List<Household>) {
   // A position in this list stands for a household from here on, and orders the trays.
-  proved require is_mailing_list(households)
+  proved require is_in_postal_order(households)
   claim if succeeds {
     any io.save_new(path, saved, _) returned _ {
       path == path_in(folder, :journal)

@@ -22,7 +22,7 @@ test "what a command has read from the journal survives a power cut" {
   expect Job.open("job").ledger.fates == [:uncertain(placement, 0)]
 }
 
-test "a power cut while a killed run's journal is being closed doesn't damage it" {
+test "a power cut while a killed run's journal is being sealed doesn't damage it" {
   create_job(households: 1)
 
   // This record spans several of the disk's blocks, which can be lost one by one.
@@ -34,13 +34,13 @@ test "a power cut while a killed run's journal is being closed doesn't damage it
   expect Job.open("job").ledger.reprint_list() == [0]
 }
 
-test "opening a job that's closed leaves its journal as it is" {
+test "opening a job that's sealed leaves its journal as it is" {
   create_job(households: 1)
   kill_before_sync(sending)
   _ = Job.open("job")
-  closed = io.read("job/journal")
+  sealed = io.read("job/journal")
   _ = Job.open("job")
-  expect io.read("job/journal") == closed
+  expect io.read("job/journal") == sealed
 }
 
 test "a journal that's cut short anywhere gives what was reported, or is refused and left alone" {

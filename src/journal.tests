@@ -93,7 +93,7 @@ test "a piece that was reported as uncertain stays so if the last line is damage
     _ = run.wait_for_exit(1s)
     expect run_command("report job").stderr == "" and statuses() == "uncertain"
 
-    // Each report has to close the journal again.
+    // Each report has to seal the journal again.
     for _ in 0..2 {
       damage_journal(from_end: 1)
       expect run_command("report job").stderr

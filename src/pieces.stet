@@ -27,7 +27,7 @@ pub type Piece {
 
 pub data FailedRendering { account: Id, problem: Text }
 
-spec fn ends_in(text: [u8]) -> Int { text.count(byte => byte == form_feed) }
+spec fn form_feeds_in(text: [u8]) -> Int { text.count(byte => byte == form_feed) }
 
 spec fn pages_in(run: exec.RunResult) -> [u8] {
   last = run.unchecked_output.find_last(form_feed) else return []
@@ -35,7 +35,7 @@ spec fn pages_in(run: exec.RunResult) -> [u8] {
 }
 
 spec fn on_whole_sheets(pages: [u8]) -> [u8] {
-  if ends_in(pages) % 2 == 0 { pages } else { pages + [form_feed] }
+  if form_feeds_in(pages) % 2 == 0 { pages } else { pages + [form_feed] }
 }
 
 // The renderer exited with 0, and wrote some pages and then this account's sign-off for that many.
@@ -45,7 +45,7 @@ pub spec fn is_whole(account: Id, run: exec.RunResult) -> Bool {
     and run.complete
     and not pages.is_empty()
     and run.unchecked_output[pages.size..]
-      == "end " + account + " " + signed_decimal(ends_in(pages)) + "\n"
+      == "end " + account + " " + signed_decimal(form_feeds_in(pages)) + "\n"
 }
 
 // `runs` has one renderer's result for each member, in the same order.
@@ -62,10 +62,10 @@ pub fn gather(household: Household, runs: [exec.RunResult]) -> Piece {
   }
 
   claim if succeeds {
-    result.extent.pages == runs.sum(run => ends_in(pages_in(run)))
+    result.extent.pages == runs.sum(run => form_feeds_in(pages_in(run)))
   }
 
-  claim if succeeds { 2 * result.extent.sheets == ends_in(result.sides) }
+  claim if succeeds { 2 * result.extent.sheets == form_feeds_in(result.sides) }
 
   var sides = List<u8>(), pages = 0, sheets = 0
   for at, run in runs {
