@@ -94,11 +94,15 @@ pub fn Ledger.mailed_in(self, household: Size) -> Size? {
   if @trays[placed.tray].is_mailed { placed.tray } else { none }
 }
 
-// The tray's ticket says HOLD.
-pub fn Ledger.is_held(self, tray: Size) -> Bool {
-  @trays[tray].slots.any(slot => {
-    @fates[slot.household] is not :confirmed(_) or @is_pulled(slot.household)
-  })
+// How many of a tray's pieces keep it from being mailed. A piece may count as both.
+pub data Hold { uncertain: Size, pulled: Size }
+
+// Returns none if the tray isn't held.
+pub fn Ledger.hold_on(self, tray: Size) -> Hold? {
+  slots = @trays[tray].slots
+  uncertain = slots.count(slot => @fates[slot.household] is :uncertain(_, _))
+  pulled = slots.count(slot => @is_pulled(slot.household))
+  if uncertain == 0 and pulled == 0 { none } else { Hold { uncertain, pulled } }
 }
 
 // The tray has pieces, all confirmed and none pulled.
@@ -109,6 +113,8 @@ pub spec fn Ledger.is_ready(self, at: Size) -> Bool {
   }
 }
 
+fn destroyed_fate(extent: Extent) -> Fate { :withheld("destroyed", extent) }
+
 fn next_fate(fate: Fate, change: Change) -> Fate? {
   match (fate, change) {
     (:withheld(_, _), :withheld(reason, rendered)) => :withheld(reason, rendered)
@@ -117,7 +123,7 @@ fn next_fate(fate: Fate, change: Change) -> Fate? {
       if earlier < sheets <= placement.extent.sheets => :uncertain(placement, sheets)
     (:uncertain(placement, _), :confirmed | :settled(:found)) => :confirmed(placement)
     (:uncertain(placement, _) | :confirmed(placement), :settled(:destroyed)) =>
-      :withheld("destroyed", placement.extent)
+      destroyed_fate(placement.extent)
     else => none
   }
 }
@@ -211,7 +217,7 @@ pub fn Ledger.apply(edit self, event: Event) {
       @pulls[household] = none
     }
     :mailed(tray) => {
-      if tray >= @trays.size or @trays[tray].slots.is_empty() or @is_held(tray) {
+      if tray >= @trays.size or @trays[tray].slots.is_empty() or @hold_on(tray) is not none {
         fail Impossible {}
       }
 
@@ -245,7 +251,7 @@ fn Ledger.scrap(edit self, at: Size) {
   if tray.is_mailed { fail Impossible {} }
   slots = tray.take_all()
   for slot in slots {
-    @fates[slot.household] = :withheld("destroyed", slot.extent)
+    @fates[slot.household] = destroyed_fate(slot.extent)
     @destroyed.push(slot.extent)
   }
 }

@@ -111,8 +111,8 @@ fn mail(folder: Path, numbers: [Text]) -> u8 {
     }
 
     tray = find_tray(job.ledger, number)
-    if job.ledger.is_held(tray) {
-      verdict = system.unquoted_line(reports.verdict(job.ledger, tray))
+    if job.ledger.hold_on(tray) is some(hold) {
+      verdict = system.unquoted_line(reports.verdict(hold))
       fail error.other("tray {trays.number(tray)} isn't ready to mail ({verdict})")
     }
 

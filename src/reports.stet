@@ -2,7 +2,7 @@
 import csv
 import system
 import ./households { Zip }
-import ./ledger { Fate, Ledger, reason_is_one_line }
+import ./ledger { Fate, Hold, Ledger, reason_is_one_line }
 import ./pieces { Extent, envelope_for }
 import ./trays { Slot, Tray }
 
@@ -186,7 +186,7 @@ fn ticket(ledger: Ledger, at: Size) -> Text {
   )
   prove not has_ready_line(text)
 
-  add_line(edit text, verdict(ledger, at))
+  add_line(edit text, verdict(ledger.hold_on(at)))
   for position, slot in tray.slots {
     invariant has_ready_line(text) == ledger.is_ready(at) and text.ends_with("\n")
     invariant text.bytes.starts_with("TRAY " + signed_decimal(at + 1) + ":")
@@ -218,13 +218,10 @@ fn title(ledger: Ledger, at: Size) -> Text {
   "TRAY {trays.number(at)}: {tray.envelope}, ZIP {first} to {last}"
 }
 
-// Whether to mail a tray that has pieces.
-pub fn verdict(ledger: Ledger, at: Size) -> Text {
-  slots = ledger.trays[at].slots
-  uncertain = slots.count(slot => ledger.fates[slot.household] is :uncertain(_, _))
-  pulled = slots.count(slot => ledger.is_pulled(slot.household))
+// What the ticket says of a tray that has pieces.
+pub fn verdict(hold: Hold?) -> Text {
+  Hold { uncertain, pulled } = hold else return "READY TO MAIL"
   match (uncertain, pulled) {
-    (0, 0) => "READY TO MAIL"
     (_, 0) => "HOLD: {uncertain} uncertain"
     (0, _) => "HOLD: {pulled} to pull"
     else => "HOLD: {uncertain} uncertain, {pulled} to pull"
