@@ -1,6 +1,7 @@
 // Turns what a household's renderers wrote into one piece of mail, and picks its envelope.
 import exec
 import ./households { Household, Id }
+import ./shell
 
 // This ends each page that a renderer writes, and each side that a printer gets.
 pub const form_feed: u8 = 0x0c
@@ -89,7 +90,7 @@ pub fn whole_statement(account: Id, run: exec.RunResult) -> [u8] {
   claim if succeeds { result == pages_in(run) }
 
   if run.status is not :exited(0) or not run.complete {
-    fail FailedRendering { account, problem: describe_end(run) }
+    fail FailedRendering { account, problem: shell.describe_end(run) }
   }
 
   output = run.unchecked_output[..]
@@ -105,18 +106,3 @@ pub fn whole_statement(account: Id, run: exec.RunResult) -> [u8] {
 pub fn sign_off(account: Str, pages: Int) -> Text { "end {account} {pages}\n" }
 
 fn count_pages(text: [u8]) -> Int { text.count(byte => byte == form_feed) }
-
-// Completes a sentence that begins with "the renderer" or "the printer".
-pub fn describe_end(run: exec.RunResult) -> Text {
-  match run.status {
-    :exited(0) if not run.complete => "left a process running"
-    :exited(code) => "exited with code {code}"
-    :killed(signal) => "was killed by signal {signal}"
-    :timed_out => "took too long"
-    :too_large => "wrote too much"
-    :needs_terminal => "needed the terminal"
-    :canceled => "was stopped"
-    :not_runnable => "couldn't be started"
-    :failed(cause) => "couldn't be run: {cause}"
-  }
-}

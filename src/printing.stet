@@ -277,7 +277,7 @@ fn Floor.handle(edit self, edit job: Job, take news: children.Event<Envelope>) {
       if @lanes[Int(envelope)].phase is :stopping(_) | :killed {
         @report_stop(edit job, envelope, "was stopped")
       } else if result.status is not :exited(0) or @lanes[Int(envelope)].has_more_to_send() {
-        @report_stop(edit job, envelope, pieces.describe_end(result))
+        @report_stop(edit job, envelope, shell.describe_end(result))
       }
 
       @lanes[Int(envelope)].phase = :absent
