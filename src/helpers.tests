@@ -21,7 +21,7 @@ pub fn wrote(output: Str) -> exec.RunResult {
 pub fn piece_of(id: Str, sheets: Size) -> Piece {
   pages = "{id}\u{c}".repeat(2 * sheets)
   household = households_of("A1,Ann,{id},1 Elm St,10000")[0]
-  pieces.gather(household, [wrote("{pages}end A1 {2 * sheets}\n")])
+  pieces.gather(household, [pieces.whole_statement("A1", wrote("{pages}end A1 {2 * sheets}\n"))])
 }
 
 // Saves a job with the households H1, H2 and so on, for a test that doesn't run main.

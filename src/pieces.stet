@@ -26,6 +26,16 @@ pub type Piece {
   pub readonly sides: List<u8>,
 }
 
+// One account's pages. Only `whole_statement` can make one.
+pub type Statement {
+  pub readonly account: Id,
+  pages: List<u8>,
+  page_count: Size,
+  run: ProofOnly<exec.RunResult>,
+}
+  claim is_whole(@account, @run)
+  claim @pages == pages_in(@run) and @page_count == form_feeds_in(@pages)
+
 pub data FailedRendering { account: Id, problem: Text }
 
 spec fn form_feeds_in(text: [u8]) -> Int { text.count(byte => byte == form_feed) }
@@ -49,58 +59,50 @@ pub spec fn is_whole(account: Id, run: exec.RunResult) -> Bool {
       == "end " + account + " " + signed_decimal(form_feeds_in(pages)) + "\n"
 }
 
-// `runs` has one renderer's result for each member, in the same order.
-pub fn gather(household: Household, runs: [exec.RunResult]) -> Piece {
-  require runs.size == household.members.size
-
-  // There's a piece exactly when every member's rendering is whole.
-  claim succeeds == every at in 0..runs.size { is_whole(household.members[at].account, runs[at]) }
+pub fn gather(household: Household, statements: [Statement]) -> Piece {
+  // There's a piece only if every member has a statement, and so a whole rendering.
+  proved require statements.size == household.members.size
+  proved require every at, member in household.members { statements[at].account == member.account }
 
   // It has all of their pages and no others, and its extent counts them.
-  claim if succeeds { result.household == household.id }
-  claim if succeeds {
-    result.sides == runs.flat_map(run => on_whole_sheets(pages_in(run)))
-  }
-
-  claim if succeeds {
-    result.extent.pages == runs.sum(run => form_feeds_in(pages_in(run)))
-  }
-
-  claim if succeeds { 2 * result.extent.sheets == form_feeds_in(result.sides) }
+  claim result.household == household.id
+  claim result.sides == statements.flat_map(whole => on_whole_sheets(pages_in(whole.run)))
+  claim result.extent.pages == statements.sum(whole => form_feeds_in(pages_in(whole.run)))
+  claim 2 * result.extent.sheets == form_feeds_in(result.sides)
 
   var sides = List<u8>(), pages = 0, sheets = 0
-  for at, run in runs {
-    statement = whole_statement(household.members[at].account, run)
-    page_count = count_pages(statement)
-    sides.extend(statement)
+  for statement in statements {
+    sides.extend(statement.pages)
 
     // A blank back puts the next statement on a sheet of its own.
-    if page_count % 2 == 1 { sides.push(form_feed) }
-    pages += page_count
-    sheets += (page_count + 1) / 2
+    if statement.page_count % 2 == 1 { sides.push(form_feed) }
+    pages += statement.page_count
+    sheets += (statement.page_count + 1) / 2
   }
 
   Piece { household: household.id, extent: Extent { pages, sheets }, sides }
 }
 
-// Returns the pages of a rendering that succeeded. An exit code of 0 doesn't show that, since a
-// shell's pipeline reports only its last command. So the renderer has to sign off, too.
-pub fn whole_statement(account: Id, run: exec.RunResult) -> [u8] {
-  claim succeeds == is_whole(account, run)
-  claim if succeeds { result == pages_in(run) }
+// Fails unless the rendering succeeded. An exit code of 0 doesn't show that, since a shell's
+// pipeline reports only its last command. So the renderer has to sign off, too.
+pub fn whole_statement(account: Id, take run: exec.RunResult) -> Statement {
+  claim succeeds == is_whole(account, old run)
+  claim if succeeds { result.account == account and result.run == old run }
 
   if run.status is not :exited(0) or not run.complete {
     fail FailedRendering { account, problem: shell.describe_end(run) }
   }
 
-  output = run.unchecked_output[..]
+  spec whole_run = run
+  var output = take run.unchecked_output
   last = output.find_last(form_feed) else fail FailedRendering { account, problem: "wrote no page" }
-  statement = output[..last + 1]
-  if output[last + 1..] != sign_off(account, count_pages(statement)).bytes {
+  page_count = count_pages(output[..last + 1])
+  if output[last + 1..] != sign_off(account, page_count).bytes {
     fail FailedRendering { account, problem: "didn't end with its account and page count" }
   }
 
-  statement
+  output.truncate(last + 1)
+  Statement { account, pages: output, page_count, run: proof_only(whole_run) }
 }
 
 pub fn sign_off(account: Str, pages: Int) -> Text { "end {account} {pages}\n" }

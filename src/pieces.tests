@@ -4,7 +4,9 @@ fn couple() -> Household {
   households_of("A1,Ann,H1,1 Elm St,10000\nA2,Bo,H1,1 Elm St,10000\n")[0]
 }
 
-fn with_second(run: exec.RunResult) -> Piece { gather(couple(), [wrote("a\u{c}end A1 1\n"), run]) }
+fn with_second(run: exec.RunResult) -> Piece {
+  gather(couple(), [whole_statement("A1", wrote("a\u{c}end A1 1\n")), whole_statement("A2", run)])
+}
 
 test "each statement begins on a new sheet" {
   piece = with_second(wrote("b\u{c}c\u{c}end A2 2\n"))

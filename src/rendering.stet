@@ -5,7 +5,7 @@ import json
 import tasks
 import ./households { Customer, Household }
 import ./job { Job }
-import ./pieces { Count, FailedRendering, Piece }
+import ./pieces { Count, FailedRendering, Piece, Statement }
 import ./shell
 import ./spool { Spool, Spooled }
 
@@ -58,15 +58,14 @@ fn render_piece(household: Household, options: Options) -> Piece {
     every run_renderer(customer, _) returned run { pieces.is_whole(customer.account, run) }
   }
 
-  var runs = List<exec.RunResult>()
+  var statements = List<Statement>()
   for member in household.members {
     run = run_renderer(member, options)
     if tasks.is_canceled() { fail Canceled {} }
-    _ = pieces.whole_statement(member.account, run)
-    runs.push(run)
+    statements.push(pieces.whole_statement(member.account, run))
   }
 
-  pieces.gather(household, runs)
+  pieces.gather(household, statements)
 }
 
 fn run_renderer(customer: Customer, options: Options) -> exec.RunResult {

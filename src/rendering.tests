@@ -42,7 +42,7 @@ test "a household whose renderer always hangs costs one timeout" with scenarios 
   })
 }
 
-table Statement | customer: Str | problem: Str? {
+table Rendering | customer: Str | problem: Str? {
   whole         | "1"           | none
   crashes       | "1 crashes"   | "exited with code 3"
   truncates     | "1 truncates" | "didn't end with its account and page count"
@@ -51,7 +51,7 @@ table Statement | customer: Str | problem: Str? {
   floods        | "100"         | "wrote too much"
 }
 
-type Statements = List<Statement> where 1 <= it.size <= 4
+type Statements = List<Rendering> where 1 <= it.size <= 4
 type Month = List<Statements> where it.size <= 3
 
 test "each household is rendered as far as its first failure" (month: Month) with scenarios {
