@@ -16,6 +16,7 @@ test "a kill leaves no stale reprint list, and report writes a true one" with sc
     expect run_command("report job").exit_code == 1
     expect statuses() == "confirmed uncertain withheld"
     expect notes()[1] == "the printer reported 3 of 6 sheets"
+    expect notes()[2] == "not sent to its printer" and rows()[2].pages == 2
     expect read_file("job/spool/2") is none
   })
 }

@@ -38,13 +38,19 @@ pub fn render_all(
         job.withhold(piece.household, "too thick for a tray of {tray_sheets} sheets", piece.extent)
       }
       :spooled(piece) => {
-        job.withhold(piece.household, "not sent to its printer", piece.extent)
+        record_as_waiting(edit job, piece)
         printable.push(piece)
       }
     }
   }
 
   printable
+}
+
+// A household is withheld until its piece is sent, so this changes no status. It records the size,
+// and replaces an earlier run's reason, so that the reports are true if this run ends before then.
+fn record_as_waiting(edit job: Job, piece: Spooled) {
+  job.withhold(piece.household, "not sent to its printer", piece.extent)
 }
 
 fn render_household(at: Size, household: Household, spool: Spool, options: Options) -> Outcome {
