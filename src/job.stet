@@ -6,7 +6,7 @@ import ./journal { Record }
 import ./ledger { Event, Ledger }
 import ./pieces { Extent }
 import ./reports
-import ./spool { Spool }
+import ./spool { SpoolSite }
 
 // All that the program puts in a job's folder.
 pub table Entry | file_name: Str {
@@ -23,6 +23,7 @@ pub type Job {
   pub readonly ledger: Ledger,
   // Events that are in the ledger, but not yet on the disk.
   pub readonly unsaved: List<Event> = [],
+  pub readonly spool_site: SpoolSite,
   folder: Path,
   log: io.Appender,
   records: Size,
@@ -111,7 +112,7 @@ pub fn Job.open(folder: Path) -> Job {
   }
 
   // A failed run's spool may have filled the disk, so it goes before anything is written.
-  Spool.clear(path_in(folder, :spool), ledger.households.size)
+  spool_site = SpoolSite.reclaim(path_in(folder, :spool), ledger.households.size)
 
   // A run that was killed may have left a torn record, or a whole one that isn't synced.
   log.cut_to(size)
@@ -119,7 +120,7 @@ pub fn Job.open(folder: Path) -> Job {
 
   // Nor did it seal the journal, and people are about to act on its last record.
   proof journal.later_bytes_are_ignored(found[..size], found[size..], history)
-  var job = Job { ledger, folder, log, records, found: proof_only(found), history }
+  var job = Job { ledger, spool_site, folder, log, records, found: proof_only(found), history }
   if not is_sealed { job.seal() }
   job
 }
@@ -132,7 +133,7 @@ fn lines_reported(folder: Path) -> Int {
   text.trim().to_int() else fail error.other("{path.display()} is damaged")
 }
 
-pub fn Job.path(self, entry: Entry) -> Path { path_in(@folder, entry) }
+fn Job.path(self, entry: Entry) -> Path { path_in(@folder, entry) }
 
 // The event isn't durable until `commit`.
 pub fn Job.record(edit self, event: Event) {

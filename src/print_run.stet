@@ -37,14 +37,14 @@ pub fn run(edit job: Job, options: Options) -> SignalKind? {
   claim if succeeds { job.is_sealed() }
 
   // This may refuse the run, so it comes before any change.
-  spool = Spool.create(job.path(:spool))
+  spool = Spool.create(job.spool_site)
   job.remove_reports()
   signal = sockets.receive_signals([:int, :term, :hup], signals => {
     render_and_print(edit job, spool, options, signals)
   })
 
   // The journal and the reports may need the spool's room.
-  Spool.clear(job.path(:spool), job.ledger.households.size)
+  spool.remove()
   job.seal()
   signal
 }

@@ -1,12 +1,12 @@
 import system { FakeDisk }
 import ./helpers { piece_of }
-import ./spool { Spool }
+import ./spool { Spool, SpoolSite }
 
 with Fs, Disk, FileInfo, FileControl = FakeDisk.new()
 
 // Has H1, H2 and H3 waiting, with 12 sheets each, and a window of two.
 fn new_printer() -> Printer {
-  spool = Spool.create("spool")
+  spool = Spool.create(SpoolSite.reclaim("spool", households: 3))
   Printer.new([0, 1, 2].map(at => spool.put(Size(at), piece_of("H{at + 1}", sheets: 12))), 2)
 }
 

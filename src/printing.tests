@@ -190,7 +190,7 @@ test "a printer is started again only if all of it was seen to end"
   ending = each(Ending.all)
   create_job(households: 1)
   var job = Job.open("job")
-  spool = Spool.create("spool")
+  spool = Spool.create(job.spool_site)
   lanes: List<Lane> = [Lane { printer: Printer.new([spool.put(0, piece_of("H1", sheets: 1))], 1) }]
   options = Options { commands: [], tray_sheets: 1, window: 1, timeout: 1s, restarts: 1 }
   if ending is :no_adoption { Exec.adopt_orphans.answer_next(:failed(:unsupported)) }

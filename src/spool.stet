@@ -7,7 +7,11 @@ import sha256
 import ./households { Id }
 import ./pieces { Extent, Piece }
 
-pub type Spool { folder: Path }
+// Where the spool goes in a job of this many households. Only `reclaim` can make one, so no spool
+// is created before an earlier run's has been cleared.
+pub type SpoolSite { folder: Path, households: Size }
+
+pub type Spool { site: SpoolSite }
 
 // A receipt for a piece in the spool. `household` is its position in the job.
 pub type Spooled {
@@ -25,29 +29,40 @@ pub spec fn Spooled.matches(self, sides: [u8]) -> Bool {
   sha256.sha256_of(sides) == sha256.sha256_of(@original.sides)
 }
 
-// Call `clear` first. Whatever that leaves isn't ours.
-pub fn Spool.create(folder: Path) -> Spool {
-  if io.exists(folder) {
-    fail error.other("{folder.display()} isn't just mailroom's spool, so move it out of the way")
-  }
-
-  io.make_private_folders(folder)
-  Spool { folder }
+// Clears what a killed or failed run has left.
+pub fn SpoolSite.reclaim(folder: Path, households: Size) -> SpoolSite {
+  site = SpoolSite { folder, households }
+  site.clear()
+  site
 }
 
-// Removes the pieces that any run of a job with this many households has left, and then the folder
-// if it's empty. Anything else is the user's, as is a folder that we can't read or a mount point.
-pub fn Spool.clear(folder: Path, households: Size) {
-  if io.stat_no_follow(folder)?.kind != :folder { return }
-  entries = io.list(folder) catch io.Error { reason: :denied, .. } { return }
+// Whatever is still at the site is the user's, so this fails if there's anything.
+pub fn Spool.create(site: SpoolSite) -> Spool {
+  if io.exists(site.folder) {
+    fail error.other(
+      "{site.folder.display()} isn't just mailroom's spool, so move it out of the way"
+    )
+  }
+
+  io.make_private_folders(site.folder)
+  Spool { site }
+}
+
+pub fn Spool.remove(take self) { @site.clear() }
+
+// Removes the pieces that any run of the job has left, and then the folder if it's empty. Anything
+// else is the user's, as is a folder that we can't read or a mount point.
+fn SpoolSite.clear(self) {
+  if io.stat_no_follow(@folder)?.kind != :folder { return }
+  entries = io.list(@folder) catch io.Error { reason: :denied, .. } { return }
   for entry in entries {
-    if entry.stat.kind is :file and is_piece_name(entry.name, households) {
-      io.remove("{folder}/{entry.name}", durable: false)
+    if entry.stat.kind is :file and is_piece_name(entry.name, @households) {
+      io.remove("{@folder}/{entry.name}", durable: false)
     }
   }
 
-  is_gone = io.remove_folder_if_empty(folder) catch io.Error { reason: :busy, .. } { false }
-  if not is_gone { io.sync(folder) }
+  is_gone = io.remove_folder_if_empty(@folder) catch io.Error { reason: :busy, .. } { false }
+  if not is_gone { io.sync(@folder) }
 }
 
 // A piece's file is named for its household's position, as in 12. While it's being saved, it has a
@@ -84,4 +99,4 @@ pub fn Spool.get(self, spooled: Spooled) -> List<u8> {
   sides
 }
 
-fn Spool.path(self, household: Size) -> Path { "{@folder}/{household}" }
+fn Spool.path(self, household: Size) -> Path { "{@site.folder}/{household}" }

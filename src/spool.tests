@@ -6,9 +6,11 @@ import ./helpers {
 }
 import ./job { Job }
 
+fn new_spool() -> Spool { Spool.create(SpoolSite.reclaim("spool", households: 2)) }
+
 test "a piece's file can't stand in for another's"
     with Fs, Disk, FileInfo, FileControl = FakeDisk.new() {
-  spool = Spool.create("spool")
+  spool = new_spool()
   first = spool.put(0, piece_of("H1", sheets: 1))
   second = spool.put(1, piece_of("H2", sheets: 1))
   expect spool.get(first) == piece_of("H1", sheets: 1).sides
@@ -21,8 +23,7 @@ test "a piece's file can't stand in for another's"
 test "only the user can read the spool, even if an open one was left"
     with Fs, Disk, FileInfo, FileControl = FakeDisk.new() {
   if each(false, true) { file_details.make_folder("spool", 0o777) }
-  Spool.clear("spool", households: 1)
-  _ = Spool.create("spool")
+  _ = new_spool()
   expect file_details.metadata("spool", follow: false)?.mode == 0o700
 }
 
@@ -30,17 +31,17 @@ test "a disk that's mounted at the spool stays, and is refused"
     with Fs, Disk, FileInfo, FileControl = FakeDisk.new() {
   io.make_folders("spool")
   Fs.remove.answer_next(:failed(:busy))  // Linux answers this for a mount point.
-  Spool.clear("spool", households: 1)
-  expect Spool.create("spool") fails error.Error { .. }
+  site = SpoolSite.reclaim("spool", households: 1)
+  expect Spool.create(site) fails error.Error { .. }
 }
 
 test "whenever the power fails as a piece is saved, the spool can be cleared"
     with Fs, Disk, FileInfo, FileControl = FakeDisk.new() {
-  spool = Spool.create("spool")
+  spool = new_spool()
   Disk.power_loss_after = each(0..6)
   _ = spool.put(0, piece_of("H1", sheets: 1)).id catch _ { "H1" }
   Disk.restart(each(0..10))
-  Spool.clear("spool", households: 1)
+  _ = SpoolSite.reclaim("spool", households: 1)
   expect not io.exists("spool")
 }
 
