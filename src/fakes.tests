@@ -23,6 +23,11 @@ fn play(name: Str, number: Int) -> u8 {
       while tasks.sleep(10s) is :woke { io.write_stdout("ready\n") }
       0
     }
+    "complain" => {
+      _ = tasks.sleep(2s)
+      io.write_stdout("toner low\n")
+      u8(number)
+    }
     else => 127
   }
 }

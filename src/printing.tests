@@ -182,6 +182,26 @@ test "a printer that has nothing left to be sent isn't started again" with scena
   })
 }
 
+test "a printer that has ended by the time its fault is heard isn't called stopped" with scenarios {
+  code = each(0, 1)
+  restarts = each(0, 1)
+  scene(() => {
+    new_job(["2"])
+    run = start_command(print_command(letter: "complain:{code}", options: "--restarts {restarts}"))
+
+    // The printer's last line and its exit both come while the run is suspended.
+    wait(1s)
+    run.signal(:stop)
+    wait(5s)
+    run.signal(:cont)
+    expect run.wait_for_exit(1m) == 1
+    (first_start, _) = run.stderr().cut_text("mailroom: starting")
+    fault = "mailroom: the letter printer said \"toner low\"\n"
+    exit = if code == 0 { "" } else { "mailroom: the letter printer exited with code 1\n" }
+    expect first_start == fault + exit
+  })
+}
+
 type Ending = whole | left_an_orphan | outlasted_kill | orphan_outlasted_kill | no_adoption
 
 // No fake can outlast SIGKILL or lose its stet-exec, so this gives the floor that news itself.
