@@ -54,6 +54,9 @@ pub fn Printer.reset(edit self) {
 
 pub fn Printer.has_waiting(self) -> Bool { not @waiting.is_empty() }
 
+// It has pieces still to ask for, and no fault has ended the conversation.
+pub fn Printer.is_expected_to_go_on(self) -> Bool { @has_waiting() and not @has_faulted }
+
 // Returns the next piece, if the printer has asked for one. Follow it with `sent` or a withholding.
 pub fn Printer.take_next(edit self) -> Spooled? {
   if @requests == 0 or @unconfirmed.size == @window { return none }

@@ -8,9 +8,9 @@ import unix { SignalKind }
 import ./dispatch { Dispatch }
 import ./job { Job }
 import ./ledger { Event, Ledger }
-import ./orphans { Orphans }
 import ./pieces { Count, Envelope, envelope_for }
 import ./printer { Printer }
+import ./processes { Processes }
 import ./shell
 import ./spool { Spool, Spooled }
 import ./trays { Slot }
@@ -26,44 +26,24 @@ pub data Options {
 
 pub type Restarts = Int where it >= 0
 
-// How long a printer has between SIGTERM and SIGKILL.
-const grace = 3s
-
 // The loop wakes at least this often. If a round takes longer, this program was suspended or held
 // up, and the printers may have been waiting for it.
 const tick = 1s
-
-// A printer that's working has `time_left` to make progress.
-type Phase = absent | working(time_left: Duration) | stopping(kill_at: MonotonicTime) | killed
 
 // One envelope's printer, and the tray that it's filling. A run never adds to an earlier run's
 // tray, which may have left the room.
 type Lane {
   printer: Printer,
   tray: Size? = none,
-  phase: Phase = :absent,
   // How many times it has been started again.
   restarts: Restarts = 0,
-}
-
-// Once a process has ended or is being stopped, the waiting pieces are for the next one.
-fn Lane.has_more_to_send(self) -> Bool { @phase is :working(_) and @printer.has_waiting() }
-
-// How long until it has to be stopped or killed, if either is still to come.
-fn Lane.time_left(self, now: MonotonicTime) -> Duration? {
-  match @phase {
-    :working(left) => left
-    :stopping(kill_at) => max(kill_at - now, 0s)
-    :absent | :killed => none
-  }
 }
 
 type Floor {
   options: Options,
   spool: Spool,
   lanes: List<Lane>,
-  processes: Children<Envelope>,
-  orphans: Orphans,
+  processes: Processes,
   first_signal: SignalKind? = none,
 }
 
@@ -77,28 +57,27 @@ pub fn print_all(
   signals: SignalQueue,
 ) -> SignalKind? {
   // A printer is started at most once, and then `restarts` times more.
-  claim never uses exec.start except [Floor.start]
+  claim never uses exec.start except [Processes.start]
   claim every envelope in Envelope.all { starts_of(envelope) <= 1 + options.restarts }
 
   // None is started once a signal has been read, or while its last process is known to be there.
-  claim before Floor.start(_, _) { not has_read_signal() }
-  claim before Floor.start(floor, envelope) { not floor.processes.has(envelope) }
+  claim before Processes.start(_, _) { not has_read_signal() }
+  claim before Processes.start(processes, envelope) { not processes.is_running(envelope) }
 
   lanes = Envelope.all.map(envelope => {
     own = printable.filter(piece => envelope_for(piece.extent.sheets) == envelope)
     Lane { printer: Printer.new(own, options.window) }
   })
 
-  // The window limits what's queued for a printer.
-  processes = Children<Envelope>.new(system.no_limit)
-  var floor = Floor { options, spool, lanes, processes, orphans: Orphans.adopt() }
+  processes = Processes.new(options.commands, options.timeout)
+  var floor = Floor { options, spool, lanes, processes }
   for at, envelope in Envelope.all {
     invariant every lane in floor.lanes { lane.restarts == 0 }
     invariant every other in Envelope.all {
       starts_of(other) <= if Int(other) < at { 1 } else { 0 }
     }
 
-    if floor.needs_start(envelope) { floor.start(envelope) }
+    if floor.needs_start(envelope) { floor.processes.start(envelope) }
   }
 
   var round_began = Clock.monotonic()
@@ -109,10 +88,10 @@ pub fn print_all(
       starts_of(envelope) <= 1 + floor.lanes[Int(envelope)].restarts <= 1 + options.restarts
     }
 
-    wait = floor.time_to_wait(Clock.monotonic())
+    wait = min(floor.processes.time_left(Clock.monotonic()) else tick, tick)
     (_, signal) = tasks.race(() => floor.processes.wait(), () => signals.next(wait))
     now = Clock.monotonic()
-    floor.pass_time(min(now - round_began, tick))
+    floor.processes.pass_time(min(now - round_began, tick))
     round_began = now
 
     if signal is some(kind) { floor.obey(edit job, kind) }
@@ -135,7 +114,7 @@ pub fn print_all(
   floor.first_signal
 }
 
-spec fn starts_of(envelope: Envelope) -> Int { Floor.start(_, envelope).calls.size }
+spec fn starts_of(envelope: Envelope) -> Int { Processes.start(_, envelope).calls.size }
 
 spec fn has_read_signal() -> Bool {
   any SignalQueue.next(_, _) returned signal { signal is not none }
@@ -143,7 +122,7 @@ spec fn has_read_signal() -> Bool {
 
 // It has pieces that were never sent, and no process. Hear all of the news before asking.
 fn Floor.needs_start(self, envelope: Envelope) -> Bool {
-  @lanes[Int(envelope)].printer.has_waiting() and not @processes.has(envelope)
+  @lanes[Int(envelope)].printer.has_waiting() and not @processes.is_running(envelope)
 }
 
 fn Floor.needs_restart(self, envelope: Envelope) -> Bool {
@@ -154,25 +133,8 @@ fn Floor.has_restarts(self, envelope: Envelope) -> Bool {
   @lanes[Int(envelope)].restarts < @options.restarts
 }
 
-fn Floor.start(edit self, envelope: Envelope) {
-  claim exec.start.calls.size <= 1
-
-  started = exec.start(shell.command(@options.commands[Int(envelope)]), exec.Start {
-    ..shell.start_options(),
-    input: :pipe,
-    output: :pipe,
-  })
-
-  // `Children` stops a printer by itself if it uses the terminal.
-  if not @processes.add(envelope, started, stop: exec.StopOptions { grace }) {
-    panic("each envelope has one printer")
-  }
-
-  @lanes[Int(envelope)].phase = :working(@options.timeout)
-}
-
 fn Floor.restart(edit self, edit job: Job, envelope: Envelope, signals: SignalQueue) {
-  claim before Floor.start(_, _) { last SignalQueue.next(_, _) returned none }
+  claim before Processes.start(_, _) { last SignalQueue.next(_, _) returned none }
 
   if @check_for_signal(edit job, signals) { return }
   number = @lanes[Int(envelope)].restarts + 1
@@ -182,7 +144,7 @@ fn Floor.restart(edit self, edit job: Job, envelope: Envelope, signals: SignalQu
   if @check_for_signal(edit job, signals) { return }
   @lanes[Int(envelope)].restarts = number
   @lanes[Int(envelope)].printer.reset()
-  @start(envelope)
+  @processes.start(envelope)
 }
 
 // Returns true if the run has had a signal, even one that came since this round began.
@@ -210,58 +172,16 @@ fn Floor.wind_down(edit self, edit job: Job) {
 }
 
 fn Floor.stop_printers(edit self) {
-  for envelope in Envelope.all { @stop(envelope) }
-}
-
-// It may ask for more before it ends, but is sent nothing. `Children.stop` won't do here, since it
-// kills at once if a piece is still waiting for room in the pipe.
-fn Floor.stop(edit self, envelope: Envelope) {
-  if @lanes[Int(envelope)].phase is not :working(_) { return }
-  if not @processes.has(envelope) {
-    @lanes[Int(envelope)].phase = :absent
-    return
-  }
-
-  @signal(envelope, :term)
-  @signal(envelope, :cont)  // It may be paused.
-  @lanes[Int(envelope)].phase = :stopping(Clock.monotonic() + grace)
-}
-
-fn Floor.kill(edit self, envelope: Envelope) {
-  @signal(envelope, :kill)
-  @processes.stop(envelope)  // This gives up on it if it stays.
-  @lanes[Int(envelope)].phase = :killed
-}
-
-// Reaches every command of a pipeline. It fails only if they're gone or can't be killed.
-fn Floor.signal(self, envelope: Envelope, kind: SignalKind) {
-  if @processes.child(envelope) is some(child) { _ = Exec.signal(child, kind, group: true) }
-}
-
-fn Floor.time_to_wait(self, now: MonotonicTime) -> Duration {
-  min(@lanes.filter_map(lane => lane.time_left(now)).min() else tick, tick)
-}
-
-fn Floor.pass_time(edit self, time: Duration) {
-  for edit lane in @lanes {
-    if lane.phase is :working(left) { lane.phase = :working(left - time) }
-  }
-}
-
-fn Floor.renew_time(edit self, envelope: Envelope) {
-  if edit @lanes[Int(envelope)].phase is :working(left) { left = @options.timeout }
+  for envelope in Envelope.all { @processes.stop(envelope) }
 }
 
 // Call this after hearing the round's news, which may be the progress that a printer owed.
 fn Floor.stop_overdue(edit self, edit job: Job) {
   for envelope in Envelope.all {
-    match @lanes[Int(envelope)].phase {
-      :working(left) if left <= 0s => {
-        @report_stop(edit job, envelope, "took too long")
-        @stop(envelope)
-      }
-      :stopping(kill_at) if kill_at <= Clock.monotonic() => @kill(envelope)
-      else => {}
+    @processes.kill_if_overdue(envelope)
+    if @processes.has_timed_out(envelope) {
+      @report_stop(edit job, envelope, "took too long")
+      @processes.stop(envelope)
     }
   }
 }
@@ -274,14 +194,14 @@ fn Floor.handle(edit self, edit job: Job, take news: children.Event<Envelope>) {
   match take news {
     :output(envelope, output) => @hear(edit job, envelope, output)
     :exited(envelope, result) => {
-      if @lanes[Int(envelope)].phase is :stopping(_) | :killed {
+      if @processes.was_stopped(envelope) {
         @report_stop(edit job, envelope, "was stopped")
-      } else if result.status is not :exited(0) or @lanes[Int(envelope)].has_more_to_send() {
+      } else if result.status is not :exited(0)
+          or @lanes[Int(envelope)].printer.is_expected_to_go_on() {
         @report_stop(edit job, envelope, shell.describe_end(result))
       }
 
-      @lanes[Int(envelope)].phase = :absent
-      if not @finish_off(result) {
+      if not @processes.finish_off(result) {
         @withhold_rest(edit job, envelope, "the {envelope} printer couldn't be killed")
       }
     }
@@ -289,27 +209,17 @@ fn Floor.handle(edit self, edit job: Job, take news: children.Event<Envelope>) {
   }
 }
 
-// Ends what's left of a printer. Returns false if some of it may still be at work, so that no other
-// copy may start.
-fn Floor.finish_off(self, result: exec.RunResult) -> Bool {
-  // It outlasted SIGKILL, as it may when it's stuck in a driver.
-  if result.stop_result is some(:timed_out) { return false }
-
-  // Only a clean exit shows that stet-exec saw all of it end.
-  (result.status is :exited(_) and result.complete) or @orphans.end()
-}
-
 fn Floor.hear(edit self, edit job: Job, envelope: Envelope, take output: List<u8>) {
   var events = List<Event>()
   @lanes[Int(envelope)].printer.hear(output, edit events) catch fault {
     @report_stop(edit job, envelope, fault.problem)
-    @stop(envelope)
+    @processes.stop(envelope)
   }
 
   for event in events { job.record(event) }
 
   // Only progress earns more time, so a printer can't hold the run up by chatting.
-  if not events.is_empty() { @renew_time(envelope) }
+  if not events.is_empty() { @processes.renew_time(envelope) }
 }
 
 // What the printer was sent and hasn't confirmed is already uncertain, and stays so.
@@ -331,7 +241,7 @@ fn Floor.feed(edit self, edit job: Job) {
   for envelope in Envelope.all {
     invariant every dispatch in batch { dispatch.is_listed_in(job.ledger) }
 
-    if not @lanes[Int(envelope)].has_more_to_send() { continue }
+    if not @has_more_to_send(envelope) { continue }
     while @lanes[Int(envelope)].printer.take_next() is some(piece) {
       invariant every dispatch in batch { dispatch.is_listed_in(job.ledger) }
 
@@ -349,8 +259,13 @@ fn Floor.feed(edit self, edit job: Job) {
   if batch.is_empty() { job.commit() } else { job.seal() }
   for dispatch in take batch { @send(job, dispatch) }
   for envelope in Envelope.all {
-    if not @lanes[Int(envelope)].has_more_to_send() { @processes.close(envelope) }
+    if not @has_more_to_send(envelope) { @processes.close_input(envelope) }
   }
+}
+
+// Once a process has ended or is being stopped, the waiting pieces are for the next one.
+fn Floor.has_more_to_send(self, envelope: Envelope) -> Bool {
+  @processes.is_working(envelope) and @lanes[Int(envelope)].printer.has_waiting()
 }
 
 // Starts a new tray if the piece doesn't fit in the current one.
@@ -380,11 +295,7 @@ fn Floor.send(edit self, job: Job, take dispatch: Dispatch) {
 
   envelope = envelope_for(dispatch.piece.extent.sheets)
   frame = printer.frame(dispatch.piece, trays.number(dispatch.tray), dispatch.sides)
-  match @processes.send(envelope, frame) {
-    :queued => @renew_time(envelope)
-    :closed => {}  // It has stopped reading, so it will exit or time out.
-    :full => panic("a printer's queue has no limit")
-  }
+  @processes.send(envelope, frame)
 }
 
 // The household is uncertain and not pulled, its tray is for this printer's envelope, and the bytes

@@ -214,7 +214,7 @@ test "a printer is started again only if all of it was seen to end"
   lanes: List<Lane> = [Lane { printer: Printer.new([spool.put(0, piece_of("H1", sheets: 1))], 1) }]
   options = Options { commands: [], tray_sheets: 1, window: 1, timeout: 1s, restarts: 1 }
   if ending is :no_adoption { Exec.adopt_orphans.answer_next(:failed(:unsupported)) }
-  var floor = Floor { options, spool, lanes, processes: Children.new(0), orphans: Orphans.adopt() }
+  var floor = Floor { options, spool, lanes, processes: Processes.new([], 1s) }
 
   if ending is :left_an_orphan { Exec.orphans = [Orphan { pid: 77, is_running: true }] }
   if ending is :orphan_outlasted_kill {
