@@ -4,8 +4,9 @@ import sockets { SignalQueue }
 import tasks
 import unix { SignalKind }
 import ./job { Job }
+import ./lane { Restarts }
 import ./pieces { Count }
-import ./printing { Restarts }
+import ./printing
 import ./rendering
 import ./spool { Spool }
 
@@ -67,7 +68,7 @@ fn render_and_print(
     tray_sheets: options.tray_sheets,
     window: options.window,
     timeout: options.printer_timeout,
-    restarts: options.restarts,
+    max_restarts: options.restarts,
   }
 
   // Nothing is on paper yet, so a signal just cancels the rendering.

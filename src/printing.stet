@@ -2,16 +2,15 @@
 import children { Children }
 import exec
 import sockets { SignalQueue }
-import system
 import tasks
 import unix { SignalKind }
 import ./dispatch { Dispatch }
 import ./job { Job }
-import ./ledger { Event, Ledger }
+import ./lane { Lane, Restarts }
+import ./ledger { Ledger }
 import ./pieces { Count, Envelope, envelope_for }
 import ./printer { Printer }
 import ./processes { Processes }
-import ./shell
 import ./spool { Spool, Spooled }
 import ./trays { Slot }
 
@@ -21,28 +20,21 @@ pub data Options {
   tray_sheets: Count,
   window: Count,
   timeout: Duration,
-  restarts: Restarts,
+  max_restarts: Restarts,
 }
-
-pub type Restarts = Int where it >= 0
 
 // The loop wakes at least this often. If a round takes longer, this program was suspended or held
 // up, and the printers may have been waiting for it.
 const tick = 1s
 
-// One envelope's printer, and the tray that it's filling. A run never adds to an earlier run's
-// tray, which may have left the room.
-type Lane {
-  printer: Printer,
-  tray: Size? = none,
-  // How many times it has been started again.
-  restarts: Restarts = 0,
-}
-
 type Floor {
   options: Options,
   spool: Spool,
+  // There's one for each envelope, in the order of `Envelope.all`.
   lanes: List<Lane>,
+  // The tray that each printer is filling. A run never adds to an earlier run's tray, which may
+  // have left the room.
+  open_trays: Map<Envelope, Size> = Map(),
   processes: Processes,
   first_signal: SignalKind? = none,
 }
@@ -56,9 +48,9 @@ pub fn print_all(
   options: Options,
   signals: SignalQueue,
 ) -> SignalKind? {
-  // A printer is started at most once, and then `restarts` times more.
+  // A printer is started at most once, and then `max_restarts` times more.
   claim never uses exec.start except [Processes.start]
-  claim every envelope in Envelope.all { starts_of(envelope) <= 1 + options.restarts }
+  claim every envelope in Envelope.all { starts_of(envelope) <= 1 + options.max_restarts }
 
   // None is started once a signal has been read, or while its last process is known to be there.
   claim before Processes.start(_, _) { not has_read_signal() }
@@ -66,27 +58,23 @@ pub fn print_all(
 
   lanes = Envelope.all.map(envelope => {
     own = printable.filter(piece => envelope_for(piece.extent.sheets) == envelope)
-    Lane { printer: Printer.new(own, options.window) }
+    Lane.new(envelope, Printer.new(own, options.window), options.max_restarts)
   })
 
-  processes = Processes.new(options.commands, options.timeout)
-  var floor = Floor { options, spool, lanes, processes }
-  for at, envelope in Envelope.all {
-    invariant every lane in floor.lanes { lane.restarts == 0 }
-    invariant every other in Envelope.all {
-      starts_of(other) <= if Int(other) < at { 1 } else { 0 }
+  var processes = Processes.new(options.commands, options.timeout)
+  for at, lane in lanes {
+    invariant every envelope in Envelope.all {
+      starts_of(envelope) <= if Int(envelope) < at { 1 } else { 0 }
     }
 
-    if floor.needs_start(envelope) { floor.processes.start(envelope) }
+    if lane.needs_start(processes) { processes.start(lane.envelope) }
   }
 
+  var floor = Floor { options, spool, lanes, processes }
   var round_began = Clock.monotonic()
-  while not floor.processes.is_empty() or Envelope.all.any(kind => floor.needs_restart(kind)) {
-    invariant floor.options == options and floor.lanes.size == 3
+  while floor.has_work() {
     invariant if has_read_signal() { floor.first_signal is not none }
-    invariant every envelope in Envelope.all {
-      starts_of(envelope) <= 1 + floor.lanes[Int(envelope)].restarts <= 1 + options.restarts
-    }
+    invariant counts_starts(floor.lanes, options.max_restarts)
 
     wait = min(floor.processes.time_left(Clock.monotonic()) else tick, tick)
     (_, signal) = tasks.race(() => floor.processes.wait(), () => signals.next(wait))
@@ -96,14 +84,12 @@ pub fn print_all(
 
     if signal is some(kind) { floor.obey(edit job, kind) }
     floor.handle_news(edit job)
-    floor.stop_overdue(edit job)
-    for envelope in Envelope.all {
+    for edit lane in floor.lanes { lane.stop_if_overdue(edit job, edit floor.processes) }
+    for at in 0..floor.lanes.size {
       invariant if has_read_signal() { floor.first_signal is not none }
-      invariant every other in Envelope.all {
-        starts_of(other) <= 1 + floor.lanes[Int(other)].restarts <= 1 + options.restarts
-      }
+      invariant counts_starts(floor.lanes, options.max_restarts)
 
-      if floor.needs_restart(envelope) { floor.restart(edit job, envelope, signals) }
+      if floor.lanes[at].needs_restart(floor.processes) { floor.restart(edit job, at, signals) }
     }
 
     // A start that failed is news at once, and `wait` reads from no printer while there's news.
@@ -114,43 +100,44 @@ pub fn print_all(
   floor.first_signal
 }
 
+// Each envelope has its lane, which has this limit and has counted every start after the first.
+spec fn counts_starts(lanes: [Lane], max_restarts: Int) -> Bool {
+  lanes.size == Envelope.all.size and every at, lane in lanes {
+    Int(lane.envelope) == at
+      and lane.max_restarts == max_restarts
+      and starts_of(lane.envelope) <= 1 + lane.restarts_used
+  }
+}
+
 spec fn starts_of(envelope: Envelope) -> Int { Processes.start(_, envelope).calls.size }
 
 spec fn has_read_signal() -> Bool {
   any SignalQueue.next(_, _) returned signal { signal is not none }
 }
 
-// It has pieces that were never sent, and no process. Hear all of the news before asking.
-fn Floor.needs_start(self, envelope: Envelope) -> Bool {
-  @lanes[Int(envelope)].printer.has_waiting() and not @processes.is_running(envelope)
+fn Floor.has_work(self) -> Bool {
+  not @processes.is_empty() or @lanes.any(lane => lane.needs_restart(@processes))
 }
 
-fn Floor.needs_restart(self, envelope: Envelope) -> Bool {
-  @needs_start(envelope) and @has_restarts(envelope)
-}
-
-fn Floor.has_restarts(self, envelope: Envelope) -> Bool {
-  @lanes[Int(envelope)].restarts < @options.restarts
-}
-
-fn Floor.restart(edit self, edit job: Job, envelope: Envelope, signals: SignalQueue) {
+fn Floor.restart(edit self, edit job: Job, at: Size, signals: SignalQueue) {
+  proved require at < @lanes.size, @lanes[at].has_restarts_left()
   claim before Processes.start(_, _) { last SignalQueue.next(_, _) returned none }
 
-  if @check_for_signal(edit job, signals) { return }
-  number = @lanes[Int(envelope)].restarts + 1
-  Log.line("mailroom: starting the {envelope} printer again ({number} of {@options.restarts})")
+  @obey_pending_signal(edit job, signals)
+  if @first_signal is not none { return }
+  lane = @lanes[at]
+  number = lane.restarts_used + 1
+  Log.line("mailroom: starting the {lane.envelope} printer again ({number} of {lane.max_restarts})")
 
   // That line waits for as long as standard error is full.
-  if @check_for_signal(edit job, signals) { return }
-  @lanes[Int(envelope)].restarts = number
-  @lanes[Int(envelope)].printer.reset()
-  @processes.start(envelope)
+  @obey_pending_signal(edit job, signals)
+  if @first_signal is not none { return }
+  @lanes[at].restart(edit @processes)
 }
 
-// Returns true if the run has had a signal, even one that came since this round began.
-fn Floor.check_for_signal(edit self, edit job: Job, signals: SignalQueue) -> Bool {
+// A signal may have come since this round began.
+fn Floor.obey_pending_signal(edit self, edit job: Job, signals: SignalQueue) {
   if signals.next(wait: 0s) is some(kind) { @obey(edit job, kind) }
-  @first_signal is not none
 }
 
 fn Floor.obey(edit self, edit job: Job, signal: SignalKind) {
@@ -168,81 +155,31 @@ fn Floor.obey(edit self, edit job: Job, signal: SignalKind) {
 // Lets the printers finish what they have, so that stopping leaves nothing uncertain.
 fn Floor.wind_down(edit self, edit job: Job) {
   Log.line("mailroom: waiting for the printers to finish what they have. Signal again to stop them")
-  for envelope in Envelope.all { @withhold_rest(edit job, envelope, "the run was stopped") }
+  for edit lane in @lanes { lane.withhold_rest(edit job, "the run was stopped") }
 }
 
 fn Floor.stop_printers(edit self) {
   for envelope in Envelope.all { @processes.stop(envelope) }
 }
 
-// Call this after hearing the round's news, which may be the progress that a printer owed.
-fn Floor.stop_overdue(edit self, edit job: Job) {
-  for envelope in Envelope.all {
-    @processes.kill_if_overdue(envelope)
-    if @processes.has_timed_out(envelope) {
-      @report_stop(edit job, envelope, "took too long")
-      @processes.stop(envelope)
-    }
-  }
-}
-
 fn Floor.handle_news(edit self, edit job: Job) {
-  while @processes.next() is some(news) { @handle(edit job, news) }
-}
-
-fn Floor.handle(edit self, edit job: Job, take news: children.Event<Envelope>) {
-  match take news {
-    :output(envelope, output) => @hear(edit job, envelope, output)
-    :exited(envelope, result) => {
-      if @processes.was_stopped(envelope) {
-        @report_stop(edit job, envelope, "was stopped")
-      } else if result.status is not :exited(0)
-          or @lanes[Int(envelope)].printer.is_expected_to_go_on() {
-        @report_stop(edit job, envelope, shell.describe_end(result))
-      }
-
-      if not @processes.finish_off(result) {
-        @withhold_rest(edit job, envelope, "the {envelope} printer couldn't be killed")
-      }
+  while @processes.next() is some(news) {
+    match take news {
+      :output(envelope, output) => @lanes[Int(envelope)].hear(edit job, edit @processes, output)
+      :exited(envelope, result) => @lanes[Int(envelope)].handle_exit(edit job, @processes, result)
+      :error(_, _) | :writable(_) => {}
     }
-    :error(_, _) | :writable(_) => {}
-  }
-}
-
-fn Floor.hear(edit self, edit job: Job, envelope: Envelope, take output: List<u8>) {
-  var events = List<Event>()
-  @lanes[Int(envelope)].printer.hear(output, edit events) catch fault {
-    @report_stop(edit job, envelope, fault.problem)
-    @processes.stop(envelope)
-  }
-
-  for event in events { job.record(event) }
-
-  // Only progress earns more time, so a printer can't hold the run up by chatting.
-  if not events.is_empty() { @processes.renew_time(envelope) }
-}
-
-// What the printer was sent and hasn't confirmed is already uncertain, and stays so.
-fn Floor.report_stop(edit self, edit job: Job, envelope: Envelope, problem: Str) {
-  reason = "the {envelope} printer {problem}"
-  Log.line("mailroom: {system.unquoted_line(reason)}")
-  if not @has_restarts(envelope) { @withhold_rest(edit job, envelope, reason) }
-}
-
-fn Floor.withhold_rest(edit self, edit job: Job, envelope: Envelope, reason: Str) {
-  for piece in @lanes[Int(envelope)].printer.take_waiting() {
-    job.withhold(piece.household, reason, piece.extent)
   }
 }
 
 // Sends each printer what it has asked for. One record covers those pieces, and this round's news.
 fn Floor.feed(edit self, edit job: Job) {
   var batch = List<Dispatch>()
-  for envelope in Envelope.all {
+  for edit lane in @lanes {
     invariant every dispatch in batch { dispatch.is_listed_in(job.ledger) }
 
-    if not @has_more_to_send(envelope) { continue }
-    while @lanes[Int(envelope)].printer.take_next() is some(piece) {
+    if not lane.has_more_to_send(@processes) { continue }
+    while lane.printer.take_next() is some(piece) {
       invariant every dispatch in batch { dispatch.is_listed_in(job.ledger) }
 
       sides = @spool.get(piece) catch e {
@@ -250,36 +187,38 @@ fn Floor.feed(edit self, edit job: Job) {
         continue
       }
 
-      tray = @tray_for(edit job, envelope, piece)
+      tray = tray_for(edit job, edit @open_trays, lane.envelope, piece, @options.tray_sheets)
       batch.push(Dispatch.record(edit job, piece, sides, tray))
-      @lanes[Int(envelope)].printer.sent(piece)
+      lane.printer.sent(piece)
     }
   }
 
   if batch.is_empty() { job.commit() } else { job.seal() }
   for dispatch in take batch { @send(job, dispatch) }
-  for envelope in Envelope.all {
-    if not @has_more_to_send(envelope) { @processes.close_input(envelope) }
+  for lane in @lanes {
+    if not lane.has_more_to_send(@processes) { @processes.close_input(lane.envelope) }
   }
-}
-
-// Once a process has ended or is being stopped, the waiting pieces are for the next one.
-fn Floor.has_more_to_send(self, envelope: Envelope) -> Bool {
-  @processes.is_working(envelope) and @lanes[Int(envelope)].printer.has_waiting()
 }
 
 // Starts a new tray if the piece doesn't fit in the current one.
-fn Floor.tray_for(edit self, edit job: Job, envelope: Envelope, piece: Spooled) -> Size {
+fn tray_for(
+  edit job: Job,
+  edit open_trays: Map<Envelope, Size>,
+  envelope: Envelope,
+  piece: Spooled,
+  tray_sheets: Count,
+) -> Size {
   claim job.ledger.fates == (old job).ledger.fates and job.ledger.pulls == (old job).ledger.pulls
 
   slot = Slot { household: piece.household, extent: piece.extent }
-  edit lane = @lanes[Int(envelope)]
-  if not (lane.tray is some(current) and job.ledger.trays[current].accepts(slot)) {
-    lane.tray = job.ledger.trays.size
-    job.record(:tray_started(envelope, @options.tray_sheets))
+  if open_trays.get(envelope) is some(current) and job.ledger.trays[current].accepts(slot) {
+    return current
   }
 
-  lane.tray else panic("a tray was just started")
+  next = job.ledger.trays.size
+  job.record(:tray_started(envelope, tray_sheets))
+  open_trays[envelope] = next
+  next
 }
 
 fn Floor.send(edit self, job: Job, take dispatch: Dispatch) {

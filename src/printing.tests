@@ -1,9 +1,5 @@
-import exec { FakeExec, Orphan, Scripts }
-import system { FakeDisk }
 import server/scenarios { read_file, start_command, wait, write_file }
-import ./helpers {
-  create_job, new_job, notes, paper, piece_of, print, print_command, rows, scene, statuses,
-}
+import ./helpers { new_job, notes, paper, print, print_command, rows, scene, statuses }
 
 test "each piece goes whole to its printer, in postal order, and fills trays" with scenarios {
   scene(() => {
@@ -200,32 +196,6 @@ test "a printer that has ended by the time its fault is heard isn't called stopp
     exit = if code == 0 { "" } else { "mailroom: the letter printer exited with code 1\n" }
     expect first_start == fault + exit
   })
-}
-
-type Ending = whole | left_an_orphan | outlasted_kill | orphan_outlasted_kill | no_adoption
-
-// No fake can outlast SIGKILL or lose its stet-exec, so this gives the floor that news itself.
-test "a printer is started again only if all of it was seen to end"
-    with Fs, Disk, FileInfo, FileControl = FakeDisk.new(), Exec, Scripts = FakeExec.new() {
-  ending = each(Ending.all)
-  create_job(households: 1)
-  var job = Job.open("job")
-  spool = Spool.create(job.spool_site)
-  lanes: List<Lane> = [Lane { printer: Printer.new([spool.put(0, piece_of("H1", sheets: 1))], 1) }]
-  options = Options { commands: [], tray_sheets: 1, window: 1, timeout: 1s, restarts: 1 }
-  if ending is :no_adoption { Exec.adopt_orphans.answer_next(:failed(:unsupported)) }
-  var floor = Floor { options, spool, lanes, processes: Processes.new([], 1s) }
-
-  if ending is :left_an_orphan { Exec.orphans = [Orphan { pid: 77, is_running: true }] }
-  if ending is :orphan_outlasted_kill {
-    for _ in 0..2000 { Exec.adopted.answer_next(:ok([77])) }
-  }
-
-  stop_result: exec.StopResult = if ending is :outlasted_kill { :timed_out } else { :killed(9) }
-  floor.handle(edit job, :exited(:letter, exec.RunResult { status: :canceled, stop_result }))
-  has_ended = ending is :whole | :left_an_orphan
-  expect floor.needs_restart(:letter) == has_ended and Exec.orphans.all(it => not it.is_running)
-  expect has_ended or job.ledger.fates[0] is :withheld("the letter printer couldn't be killed", _)
 }
 
 type Pages = Int where 1 <= it <= 12
