@@ -145,6 +145,10 @@ pub fn Job.record(edit self, event: Event) {
 }
 
 pub fn Job.withhold(edit self, household: Size, reason: Str, rendered: Extent?) {
+  // It touches no piece that was sent, and no pull.
+  claim @ledger.households == (old @ledger).households and @ledger.pulls == (old @ledger).pulls
+  claim every at, was in (old @ledger).fates { was is :withheld(_, _) or @ledger.fates[at] == was }
+
   @record(:changed(household, :withheld(reason, rendered)))
 }
 

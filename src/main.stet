@@ -8,17 +8,17 @@ import system
 import ./demo/customers as demo_customers
 import ./demo/printer as demo_printer
 import ./demo/renderer as demo_renderer
+import ./feeder
 import ./households
 import ./job { Job }
 import ./ledger { Event, Finding, Ledger, Reason }
 import ./print_run
 import ./printer
-import ./printing
 import ./reports
 import ./trays
 
 // Nothing reaches a printer except through the function that needs the journal to be sealed.
-claim never uses children.Children.send except [printing.Floor.send]
+claim never uses children.Children.send except [feeder.send]
 
 // A job changes only while it has no reports, so a crash can't leave stale ones.
 claim before Job.record(_, _) {

@@ -1,18 +1,15 @@
-// The loop that runs the three printers side by side, and puts their pieces in trays.
-import children { Children }
+// The loop that runs the three printers side by side, restarts them and obeys signals.
 import exec
 import sockets { SignalQueue }
 import tasks
 import unix { SignalKind }
-import ./dispatch { Dispatch }
+import ./feeder { Feeder }
 import ./job { Job }
 import ./lane { Lane, Restarts }
-import ./ledger { Ledger }
 import ./pieces { Count, Envelope, envelope_for }
 import ./printer { Printer }
 import ./processes { Processes }
 import ./spool { Spool, Spooled }
-import ./trays { Slot }
 
 // `commands` has a shell line for each envelope, in the order of `Envelope.all`.
 pub data Options {
@@ -27,15 +24,12 @@ pub data Options {
 // up, and the printers may have been waiting for it.
 const tick = 1s
 
+// The print floor, which has all that a run keeps from one round to the next.
 type Floor {
-  options: Options,
-  spool: Spool,
   // There's one for each envelope, in the order of `Envelope.all`.
   lanes: List<Lane>,
-  // The tray that each printer is filling. A run never adds to an earlier run's tray, which may
-  // have left the room.
-  open_trays: Map<Envelope, Size> = Map(),
   processes: Processes,
+  feeder: Feeder,
   first_signal: SignalKind? = none,
 }
 
@@ -70,7 +64,7 @@ pub fn print_all(
     if lane.needs_start(processes) { processes.start(lane.envelope) }
   }
 
-  var floor = Floor { options, spool, lanes, processes }
+  var floor = Floor { lanes, processes, feeder: Feeder.new(spool, options.tray_sheets) }
   var round_began = Clock.monotonic()
   while floor.has_work() {
     invariant if has_read_signal() { floor.first_signal is not none }
@@ -94,7 +88,7 @@ pub fn print_all(
 
     // A start that failed is news at once, and `wait` reads from no printer while there's news.
     floor.handle_news(edit job)
-    floor.feed(edit job)
+    floor.feeder.feed(edit job, edit floor.lanes, edit floor.processes)
   }
 
   floor.first_signal
@@ -170,88 +164,4 @@ fn Floor.handle_news(edit self, edit job: Job) {
       :error(_, _) | :writable(_) => {}
     }
   }
-}
-
-// Sends each printer what it has asked for. One record covers those pieces, and this round's news.
-fn Floor.feed(edit self, edit job: Job) {
-  var batch = List<Dispatch>()
-  for edit lane in @lanes {
-    invariant every dispatch in batch { dispatch.is_listed_in(job.ledger) }
-
-    if not lane.has_more_to_send(@processes) { continue }
-    while lane.printer.take_next() is some(piece) {
-      invariant every dispatch in batch { dispatch.is_listed_in(job.ledger) }
-
-      sides = @spool.get(piece) catch e {
-        job.withhold(piece.household, "it couldn't be read from the spool: {e}", piece.extent)
-        continue
-      }
-
-      tray = tray_for(edit job, edit @open_trays, lane.envelope, piece, @options.tray_sheets)
-      batch.push(Dispatch.record(edit job, piece, sides, tray))
-      lane.printer.sent(piece)
-    }
-  }
-
-  if batch.is_empty() { job.commit() } else { job.seal() }
-  for dispatch in take batch { @send(job, dispatch) }
-  for lane in @lanes {
-    if not lane.has_more_to_send(@processes) { @processes.close_input(lane.envelope) }
-  }
-}
-
-// Starts a new tray if the piece doesn't fit in the current one.
-fn tray_for(
-  edit job: Job,
-  edit open_trays: Map<Envelope, Size>,
-  envelope: Envelope,
-  piece: Spooled,
-  tray_sheets: Count,
-) -> Size {
-  claim job.ledger.fates == (old job).ledger.fates and job.ledger.pulls == (old job).ledger.pulls
-
-  slot = Slot { household: piece.household, extent: piece.extent }
-  if open_trays.get(envelope) is some(current) and job.ledger.trays[current].accepts(slot) {
-    return current
-  }
-
-  next = job.ledger.trays.size
-  job.record(:tray_started(envelope, tray_sheets))
-  open_trays[envelope] = next
-  next
-}
-
-fn Floor.send(edit self, job: Job, take dispatch: Dispatch) {
-  // A piece leaves only once the journal on the disk lists it as uncertain, and would still do so
-  // without its last line.
-  proved require job.is_sealed(), dispatch.is_listed_in(job.ledger)
-
-  // It's sent once, just as the ledger has it.
-  claim Children.send.calls.size == 1
-  claim before Children<Envelope>.send(_, printer, bytes) {
-    is_as_listed(job.ledger, dispatch.piece.household, dispatch.sides, printer, bytes)
-  }
-
-  envelope = envelope_for(dispatch.piece.extent.sheets)
-  frame = printer.frame(dispatch.piece, trays.number(dispatch.tray), dispatch.sides)
-  @processes.send(envelope, frame)
-}
-
-// The household is uncertain and not pulled, its tray is for this printer's envelope, and the bytes
-// are its sides between lines that give its own id, tray number and sheet count.
-spec fn is_as_listed(
-  ledger: Ledger,
-  household: Size,
-  sides: [u8],
-  printer: Envelope,
-  bytes: [u8],
-) -> Bool {
-  some(:uncertain(placed, _)) = ledger.fates.get(household) else return false
-  id = ledger.households[household].id
-  numbers = [placed.tray + 1, placed.extent.sheets, sides.size]
-  heading = "piece " + id + numbers.flat_map(number => " " + signed_decimal(number))
-  ledger.pulls[household] is none
-    and printer == ledger.trays[placed.tray].envelope
-    and printer == envelope_for(placed.extent.sheets)
-    and bytes == heading + "\n" + sides + "end " + id + "\n"
 }
