@@ -27,7 +27,7 @@ The owner has accepted three limits on these, which README.md must keep telling 
 
 ### Pieces and trays
 - A household's statements are in the order of the customer file, and each begins on a new sheet.
-- Postal order is ZIP code, then address, then household. There are no carrier routes, and a tray may hold several ZIP codes.
+- Postal order has no carrier routes, and a tray may hold several ZIP codes.
 - A piece is never split. One that doesn't fit starts the next tray, and one that's too thick for an empty tray is withheld.
 - Each run starts new trays, which are numbered across all three printers as they're started.
 
