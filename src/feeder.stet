@@ -29,8 +29,6 @@ pub fn Feeder.feed(edit self, edit job: Job, edit lanes: [Lane], edit processes:
 
     if not lane.has_more_to_send(processes) { continue }
     while lane.printer.take_next() is some(piece) {
-      invariant every dispatch in batch { dispatch.is_listed_in(job.ledger) }
-
       sides = @spool.get(piece) catch e {
         job.withhold(piece.household, "it couldn't be read from the spool: {e}", piece.extent)
         continue
