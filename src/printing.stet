@@ -48,7 +48,7 @@ pub fn print_all(
 
   // None is started once a signal has been read, or while its last process is known to be there.
   claim before Processes.start(_, _) { not has_read_signal() }
-  claim before Processes.start(processes, envelope) { not processes.is_running(envelope) }
+  claim before Processes.start(processes, envelope) { not processes.has_child(envelope) }
 
   lanes = Envelope.all.map(envelope => {
     own = printable.filter(piece => envelope_for(piece.extent.sheets) == envelope)

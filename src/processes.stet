@@ -33,12 +33,10 @@ pub fn Processes.new(take commands: List<Text>, timeout: Duration) -> Processes 
 
 // This turns false as soon as `wait` sees the process end, which is before `next` has given out its
 // last output and its exit.
-pub fn Processes.is_running(self, envelope: Envelope) -> Bool {
-  // The claim that no printer is started beside its last process rests on this.
-  claim result == @children.has(envelope)
+pub fn Processes.is_running(self, envelope: Envelope) -> Bool { @children.has(envelope) }
 
-  @children.has(envelope)
-}
+// Claims use this, so that a slip in `is_running` can't change them along with the code.
+pub spec fn Processes.has_child(self, envelope: Envelope) -> Bool { @children.has(envelope) }
 
 // It's running, and hasn't been told to stop.
 pub fn Processes.is_working(self, envelope: Envelope) -> Bool {
