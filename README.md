@@ -156,7 +156,7 @@ process that `ps` shows above it.
 ### Rendering
 - One household's statements are rendered one at a time, whatever `--jobs` is.
 - If `--jobs` is too high for the limit on open files, good households are withheld with "too many
-  files are open", or the run ends with an error. With a limit of 1,024 files, `--jobs 400` was too high.
+  files are open", or the run ends with an error. With 1,024 files, `--jobs 400` was too high.
 
 ### Printers
 - Mailroom takes a printer's word for what's on paper.
